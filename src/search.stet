@@ -1,0 +1,33 @@
+// The binary search that places one jar in a chain of ranked jars.
+
+// Returns where a jar belongs in a chain of `size` jars that's sorted worst first. Each call of
+// `beats` is a tasting, against the jar at that position.
+pub inline fn find_place<E>(size: Size, beats: fn(Size) -> Bool fails E) -> Size {
+  claim if succeeds { result <= size }
+
+  var low: Size = 0, high = size
+  while low < high {
+    position = low + probe(high - low)
+    if beats(position) { low = position + 1 } else { high = position }
+  }
+
+  low
+}
+
+// Returns which of `size` candidates to taste against.
+//
+// Unless there are 2^k - 1 of them, some places can be found in one tasting fewer than the rest.
+// Merge insertion's losers land low more often than high, so this gives all of those short searches
+// to the lowest places. It has the same worst case as taking the middle jar, and a better average
+// (Stober and Weiss, "On the Average Case of MergeInsertion").
+fn probe(size: Size) -> Size {
+  require size > 0
+  claim result < size
+
+  // Either answer leaves a search that's at least one tasting shorter at worst.
+  claim result.bit_width() < size.bit_width()
+  claim (size - 1 - result).bit_width() < size.bit_width()
+
+  power = 1 << (size.bit_width() - 1)
+  max(size - power, power / 2 - 1)
+}

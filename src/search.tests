@@ -1,0 +1,32 @@
+// Returns the positions that are tasted while finding a jar that belongs at `place`.
+fn tasted_positions(size: Size, place: Int) -> List<Int> {
+  var tasted = List<Int>()
+  found = find_place(size, position => {
+    tasted.push(position)
+    position < place
+  })
+
+  expect found == place
+  tasted
+}
+
+test "every place is found within the fewest tastings that could be promised, with no repeats" {
+  for size in 0..=130 {
+    for place in 0..=size {
+      tasted = tasted_positions(size, place)
+      expect tasted.size <= size.bit_width()
+      expect Set.of(tasted).size == tasted.size
+      expect tasted.all(position => position < size)
+    }
+  }
+}
+
+test "the lowest places get the short searches, and there are as many of them as can be" {
+  for size in 1..=130 {
+    longest = size.bit_width()
+    short_searches = (1 << longest) - (size + 1)
+    for place in 0..=size {
+      expect tasted_positions(size, place).size == longest - Int(place < short_searches)
+    }
+  }
+}
