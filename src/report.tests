@@ -1,0 +1,37 @@
+test "the results give the ranking, and then the spoonfuls beside both bounds" {
+  expect results(["Damson", "Quince", "Marrow"], [1, 2, 0], 2) == """
+    The ranking
+      1st  jar 2  Quince
+      2nd  jar 3  Marrow
+      3rd  jar 1  Damson
+
+                                                tastings  spoonfuls
+    You had                                            2          4
+    Information-theoretic minimum (worst case)         3          6
+    Ford-Johnson's worst case                          3          6
+
+    Lucky you! That's 2 spoonfuls under the minimum.
+
+    """
+}
+
+// Twelve jars are the fewest for which the minimum, 29, and the worst case, 30, differ.
+test "luck is measured against the minimum, and not against the worst case" {
+  names = List.filled_by(12, i => "Jam {i}")
+  ranking = List.filled_by(12, i => Jar(i))
+  expect results(names, ranking, 26)
+    .ends_with("\nLucky you! That's 6 spoonfuls under the minimum.\n")
+  expect results(names, ranking, 29)
+    .ends_with("\nThat's exactly the minimum. No method could have promised you less jam.\n")
+  expect results(names, ranking, 30).ends_with("""
+    You had                                           30         60
+    Information-theoretic minimum (worst case)        29         58
+    Ford-Johnson's worst case                         30         60
+
+    That's 2 spoonfuls over the minimum. Have a cup of tea.
+
+    """)
+}
+
+expect [1, 2, 3, 4, 11, 12, 13, 21, 22, 23, 101, 111].map(n => ordinal(n)).join(" ")
+  == "1st 2nd 3rd 4th 11th 12th 13th 21st 22nd 23rd 101st 111th"
