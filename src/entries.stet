@@ -1,0 +1,22 @@
+// The list of entries, which has one jam on each line.
+import printf
+import unicode
+
+pub type Problem = no_jams | not_utf8(line: Int)
+
+const byte_order_mark = "\u{feff}"
+
+// Returns the jams' names, made safe to print. Two may be the same, since jars go by their numbers.
+pub fn parse(contents: [u8]) -> List<Text> {
+  var names = List<Text>(), line_number = 0
+  for line in (contents.strip_prefix(byte_order_mark) else contents).split('\n') {
+    line_number += 1
+    name = unicode.trim(line.utf8() else fail Problem.not_utf8(line_number))
+    if not name.is_empty() {
+      names.push(printf.replace_control_chars(name.replace("\t", " ")))
+    }
+  }
+
+  if names.is_empty() { fail Problem.no_jams }
+  names
+}

@@ -1,0 +1,69 @@
+// The conversation with a judge at the terminal.
+import io
+import ./bounds { JarCount }
+import ./merge_insertion { Jar, Ranker }
+import ./report
+
+// The judge quit, or the input ended, with the ranking unfinished.
+pub data JudgeLeft { tastings: Int }
+
+type Answer = first | second | quit
+
+// This is far longer than any answer. A longer line is just one more mistyped answer.
+const max_answer_bytes = 1024
+
+// Offers the jams in pairs until they're ranked, and then prints the results.
+pub fn judge(names: [Text]) {
+  jars = JarCount(names.size)
+  most = bounds.worst_case(jars)
+  io.write_stdout("""
+    Welcome to the jam tent: {names.size.with_noun("jar")}, and {most.with_noun("tasting")} at most.
+    Take a spoonful from each jar of a pair, and type a or b for the better one.
+
+    """)
+
+  var ranker = Ranker.new(jars), tastings = 0
+  ranker.rank((first, second) => {
+    io.write_stdout("""
+
+      Tasting {tastings + 1} of at most {most}
+        a) {label(names, first)}
+        b) {label(names, second)}
+
+      """)
+
+    answer = ask()
+    if answer == :quit { fail JudgeLeft { tastings } }
+    tastings += 1
+    answer == :first
+  })
+
+  io.write_stdout("\n" + report.results(names, ranker.ranking, ranker.tastings))
+}
+
+fn label(names: [Text], jar: Jar) -> Text { "{names[jar]} (jar {Int(jar) + 1})" }
+
+// Asks until there's an answer. The end of the input counts as quitting.
+fn ask() -> Answer {
+  loop {
+    io.write_stdout("Which is better? ")
+    line = io.read_stdin_line(max_answer_bytes) catch io.Error { reason: :too_large, .. } {
+      some([])
+    }
+
+    if line is none { io.write_stdout("\n") }
+    if parse_answer(line else return :quit) is some(answer) { return answer }
+    io.write_stdout("No need to taste again. Type a or b (no ties), or quit to give up.\n")
+  }
+}
+
+// A lone q doesn't quit, because it's next to a on the keyboard and quitting loses every tasting.
+fn parse_answer(line: [u8]) -> Answer? {
+  word = line.trim().lower_ascii()
+  match try word.utf8() {
+    "a" => :first
+    "b" => :second
+    "quit" => :quit
+    else => none
+  }
+}
