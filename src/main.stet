@@ -1,18 +1,36 @@
 // The command line, and the exit code for each way that a run can end.
 import cli
 import io
+import random
+import ./bounds { JarCount }
 import ./entries
+import ./invented
 import ./tasting
 
 // Ranks the jams at a village fete, with very few paired tastings.
 type Command =
   | taste(file: cli.File)  // judge the jams in a file, which has one name on each line
+  | demo(Demo)             // judge some invented jams
+
+data Demo {
+  jars: TableSize = 6,  // how many jams to invent
+  seed: u64?,           // get the same jams each time
+}
+
+type TableSize = JarCount where it >= 1
 
 Command is cli.Cli
+Demo is cli.Cli
+
+fn seed_or_random(seed: u64?) -> u64 { seed else Random.bytes(8).load_le64(0) }
 
 fn run(command: Command) {
   match command {
     :taste(file) => tasting.judge(entries.parse(io.read(file.path())))
+    :demo(demo) => {
+      var rng = random.new(seed_or_random(demo.seed))
+      tasting.judge(invented.jams(demo.jars, edit rng))
+    }
   }
 }
 

@@ -112,3 +112,23 @@ test "the judging stops if nobody can see the questions" with scenarios {
     expect tent.wait_for_exit(1m) == 2
   })
 }
+
+test "the demo's jams depend on its seed" with scenarios {
+  answers = "a\n".repeat(7)
+  with_tool(() => {
+    first = run_command("demo --jars 5 --seed 1", input: answers)
+    expect first.exit_code == 0
+    expect first.stdout.starts_with("Welcome to the jam tent: 5 jars, and 7 tastings at most.\n")
+    expect run_command("demo --jars 5 --seed 1", input: answers) == first
+    expect run_command("demo --jars 5 --seed 2", input: answers) != first
+  })
+}
+
+test "a count that's out of range is refused" with scenarios {
+  command = "demo --jars"
+  count = each("0", "-1", "4294967296", "lots")
+  with_tool(() => {
+    result = run_command("{command} {count}")
+    expect result.exit_code == 2 and result.stdout == ""
+  })
+}
