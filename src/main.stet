@@ -5,31 +5,45 @@ import random
 import ./bounds { JarCount }
 import ./entries
 import ./invented
+import ./report
+import ./simulation { TableCount }
 import ./tasting
 
 // Ranks the jams at a village fete, with very few paired tastings.
 type Command =
   | taste(file: cli.File)  // judge the jams in a file, which has one name on each line
   | demo(Demo)             // judge some invented jams
+  | simulate(Simulate)     // have a simulated judge rank many shuffled tables
 
 data Demo {
   jars: TableSize = 6,  // how many jams to invent
   seed: u64?,           // get the same jams each time
 }
 
+data Simulate {
+  jars: TableSize = 36,         // how many jars are on each table
+  tables: TableCount = 10_000,  // how many tables to judge
+  seed: u64?,                   // get the same tables each time
+}
+
 type TableSize = JarCount where it >= 1
 
 Command is cli.Cli
 Demo is cli.Cli
+Simulate is cli.Cli
 
 fn seed_or_random(seed: u64?) -> u64 { seed else Random.bytes(8).load_le64(0) }
 
 fn run(command: Command) {
   match command {
     :taste(file) => tasting.judge(entries.parse(io.read(file.path())))
-    :demo(demo) => {
-      var rng = random.new(seed_or_random(demo.seed))
-      tasting.judge(invented.jams(demo.jars, edit rng))
+    :demo(options) => {
+      var rng = random.new(seed_or_random(options.seed))
+      tasting.judge(invented.jams(options.jars, edit rng))
+    }
+    :simulate(options) => {
+      tally = simulation.random_tables(options.jars, options.tables, seed_or_random(options.seed))
+      io.write_stdout(report.summary(tally))
     }
   }
 }

@@ -125,10 +125,21 @@ test "the demo's jams depend on its seed" with scenarios {
 }
 
 test "a count that's out of range is refused" with scenarios {
-  command = "demo --jars"
-  count = each("0", "-1", "4294967296", "lots")
+  command = each("demo --jars", "simulate --jars", "simulate --tables")
+  count = each("0", "-1", "9223372036854775808", "lots")
   with_tool(() => {
     result = run_command("{command} {count}")
     expect result.exit_code == 2 and result.stdout == ""
+    expect run_command("demo --jars 4294967296").exit_code == 2
+  })
+}
+
+test "a simulation depends on its seed" with scenarios {
+  with_tool(() => {
+    first = run_command("simulate --tables 50 --seed 1")
+    expect first.exit_code == 0
+    expect first.stdout.starts_with("Judged 50 tables of 36 jars. Every ranking was right.\n")
+    expect run_command("simulate --tables 50 --seed 1") == first
+    expect run_command("simulate --tables 50 --seed 2") != first
   })
 }

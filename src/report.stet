@@ -2,6 +2,7 @@
 import unicode
 import ./bounds { JarCount }
 import ./merge_insertion { Jar }
+import ./simulation { Tally }
 
 // The judge takes one from each jar of the pair.
 const spoonfuls_per_tasting = 2
@@ -14,19 +15,36 @@ pub fn results(names: [Text], ranking: [Jar], tastings: Int) -> Text {
     places.push(["  {ordinal(i + 1)}", "jar {Int(jar) + 1}", names[jar]])
   }
 
-  costs = cost_table([
-    cost_row("You had", tastings),
-    cost_row("Information-theoretic minimum (worst case)", minimum),
-    cost_row("Ford-Johnson's worst case", bounds.worst_case(jars)),
-  ])
-
+  costs = cost_table([cost_row("You had", tastings)], minimum, bounds.worst_case(jars))
   ranked = unicode.format_table(places, [:right, :left, :left])
   "The ranking\n{ranked}\n{costs}\n{remark(tastings, minimum)}\n"
 }
 
-fn cost_table(rows: [List<Text>]) -> Text {
-  heading: List<Text> = ["", "tastings", "spoonfuls"]
-  unicode.format_table([heading] + rows, [:left, :right, :right])
+pub fn summary(tally: Tally) -> Text {
+  average = F64(tally.total) / F64(tally.tables)
+  average_spoonfuls = average * F64(spoonfuls_per_tasting)
+  rows: List<List<Text>> = [
+    cost_row("Fewest", tally.fewest),
+    ["Average", average.to_fixed(2).with_commas(), average_spoonfuls.to_fixed(2).with_commas()],
+    cost_row("Most", tally.most),
+  ]
+
+  """
+    Judged {tally.tables.with_noun("table")} of {Int(tally.jars).with_noun("jar")}. Every ranking was right.
+
+    {cost_table(rows, tally.minimum, tally.worst_case)}
+    Luck brought {tally.lucky_tables.with_noun("table")} in under the minimum.
+
+    """
+}
+
+// Sets the rows above the two bounds.
+fn cost_table(rows: [List<Text>], minimum: Int, worst_case: Int) -> Text {
+  var lines: List<List<Text>> = [["", "tastings", "spoonfuls"]]
+  lines.extend(rows)
+  lines.push(cost_row("Information-theoretic minimum (worst case)", minimum))
+  lines.push(cost_row("Ford-Johnson's worst case", worst_case))
+  unicode.format_table(lines, [:left, :right, :right])
 }
 
 fn cost_row(label: Str, tastings: Int) -> List<Text> {

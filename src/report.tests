@@ -35,3 +35,30 @@ test "luck is measured against the minimum, and not against the worst case" {
 
 expect [1, 2, 3, 4, 11, 12, 13, 21, 22, 23, 101, 111].map(n => ordinal(n)).join(" ")
   == "1st 2nd 3rd 4th 11th 12th 13th 21st 22nd 23rd 101st 111th"
+
+test "a summary gives the spread of the tastings, and how often luck struck" {
+  tally = Tally {
+    jars: 12,
+    minimum: 29,
+    worst_case: 30,
+    tables: 3,
+    lucky_tables: 1,
+    fewest: 27,
+    most: 30,
+    total: 86,
+  }
+
+  expect summary(tally) == """
+    Judged 3 tables of 12 jars. Every ranking was right.
+
+                                                tastings  spoonfuls
+    Fewest                                            27         54
+    Average                                        28.67      57.33
+    Most                                              30         60
+    Information-theoretic minimum (worst case)        29         58
+    Ford-Johnson's worst case                         30         60
+
+    Luck brought 1 table in under the minimum.
+
+    """
+}

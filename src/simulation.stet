@@ -1,0 +1,60 @@
+// A simulated judge, who gives each jar a secret place and always prefers the one that's higher.
+import random
+import ./bounds { JarCount }
+import ./merge_insertion { Jar, Ranker }
+
+pub type TableCount = Int where it >= 1
+
+// The tastings that some tables of one size took.
+pub data Tally {
+  jars: JarCount,
+  minimum: Int,
+  worst_case: Int,
+  tables: Int = 0,
+  // Those that came in under the minimum.
+  lucky_tables: Int = 0,
+  fewest: Int,
+  most: Int = 0,
+  total: Int = 0,
+}
+
+fn Tally.new(jars: JarCount) -> Tally {
+  worst_case = bounds.worst_case(jars)
+  Tally { jars, minimum: bounds.minimum(jars), worst_case, fewest: worst_case }
+}
+
+fn Tally.add(edit self, tastings: Int) {
+  if tastings > @worst_case { panic("a table took more tastings than the worst case") }
+  @tables += 1
+  @lucky_tables += Int(tastings < @minimum)
+  @fewest = min(@fewest, tastings)
+  @most = max(@most, tastings)
+  @total += tastings
+}
+
+pub fn random_tables(jars: JarCount, tables: TableCount, seed: u64) -> Tally {
+  var tally = Tally.new(jars), ranker = Ranker.new(jars), rng = random.new(seed)
+  var places = List.filled_by(jars, i => u32(i))
+  for _ in 0..tables {
+    rng.shuffle(edit places)
+    tally.add(judge_table(edit ranker, places))
+  }
+
+  tally
+}
+
+// Returns the tastings that it took. places[jar] is where the jar belongs, with 0 for the best.
+fn judge_table(edit ranker: Ranker, places: [u32]) -> Int {
+  ranker.rank((first, second) => places[first] < places[second])
+  if not is_right(ranker.ranking, places) { panic("a ranking isn't the judge's own order") }
+  ranker.tastings
+}
+
+fn is_right(ranking: [Jar], places: [u32]) -> Bool {
+  if ranking.size != places.size { return false }
+  for place, jar in ranking {
+    if places[jar] != place { return false }
+  }
+
+  true
+}
