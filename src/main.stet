@@ -14,6 +14,7 @@ type Command =
   | taste(file: cli.File)  // judge the jams in a file, which has one name on each line
   | demo(Demo)             // judge some invented jams
   | simulate(Simulate)     // have a simulated judge rank many shuffled tables
+  | check(Check)           // have a simulated judge rank every ordering of a small table
 
 data Demo {
   jars: TableSize = 6,  // how many jams to invent
@@ -26,11 +27,16 @@ data Simulate {
   seed: u64?,                   // get the same tables each time
 }
 
+data Check {
+  jars: TableSize = 8,  // how many jars, where 12 take minutes and 14 take hours
+}
+
 type TableSize = JarCount where it >= 1
 
 Command is cli.Cli
 Demo is cli.Cli
 Simulate is cli.Cli
+Check is cli.Cli
 
 fn seed_or_random(seed: u64?) -> u64 { seed else Random.bytes(8).load_le64(0) }
 
@@ -45,6 +51,7 @@ fn run(command: Command) {
       tally = simulation.random_tables(options.jars, options.tables, seed_or_random(options.seed))
       io.write_stdout(report.summary(tally))
     }
+    :check(options) => io.write_stdout(report.summary(simulation.every_ordering(options.jars)))
   }
 }
 

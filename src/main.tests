@@ -125,7 +125,7 @@ test "the demo's jams depend on its seed" with scenarios {
 }
 
 test "a count that's out of range is refused" with scenarios {
-  command = each("demo --jars", "simulate --jars", "simulate --tables")
+  command = each("demo --jars", "simulate --jars", "simulate --tables", "check --jars")
   count = each("0", "-1", "9223372036854775808", "lots")
   with_tool(() => {
     result = run_command("{command} {count}")
@@ -141,5 +141,26 @@ test "a simulation depends on its seed" with scenarios {
     expect first.stdout.starts_with("Judged 50 tables of 36 jars. Every ranking was right.\n")
     expect run_command("simulate --tables 50 --seed 1") == first
     expect run_command("simulate --tables 50 --seed 2") != first
+  })
+}
+
+// Of the 120 orderings, 8 take 6 tastings and the rest take 7.
+test "check tries every ordering" with scenarios {
+  with_tool(() => {
+    expect run_command("check --jars 5") == CommandResult {
+      stdout: """
+        Judged 120 tables of 5 jars. Every ranking was right.
+
+                                                    tastings  spoonfuls
+        Fewest                                             6         12
+        Average                                         6.93      13.87
+        Most                                               7         14
+        Information-theoretic minimum (worst case)         7         14
+        Ford-Johnson's worst case                          7         14
+
+        Luck brought 8 tables in under the minimum.
+
+        """,
+    }
   })
 }

@@ -43,6 +43,31 @@ pub fn random_tables(jars: JarCount, tables: TableCount, seed: u64) -> Tally {
   tally
 }
 
+pub fn every_ordering(jars: JarCount) -> Tally {
+  var tally = Tally.new(jars), ranker = Ranker.new(jars)
+  var places = List.filled_by(jars, i => u32(i))
+  loop {
+    tally.add(judge_table(edit ranker, places))
+    if not next_ordering(edit places) { return tally }
+  }
+}
+
+// Steps to the next ordering in dictionary order, or returns false if this one is the last.
+fn next_ordering(edit places: [u32]) -> Bool {
+  claim is_permutation(places, old places)
+
+  // The falling run at the end has no later ordering, so the item before it has to go up.
+  var run = places.size - 1
+  while run > 0 and places[run - 1] > places[run] { run -= 1 }
+  if run <= 0 { return false }
+
+  var successor = places.size - 1
+  while places[successor] < places[run - 1] { successor -= 1 }
+  places.swap(run - 1, successor)
+  places[run..].reverse()
+  true
+}
+
 // Returns the tastings that it took. places[jar] is where the jar belongs, with 0 for the best.
 fn judge_table(edit ranker: Ranker, places: [u32]) -> Int {
   ranker.rank((first, second) => places[first] < places[second])

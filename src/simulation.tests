@@ -29,3 +29,15 @@ test "random tables come close to the true average" {
   expect tally.tables == 10_000 and tally.fewest == 13 and tally.most == 16
   expect 154_300 < tally.total < 154_800
 }
+
+test "each ordering comes up once" {
+  for size, orderings in [1, 1, 2, 6, 24, 120, 720] {
+    var places = List.filled_by(size, i => u32(i)), seen = Set<List<u32>>()
+    loop {
+      expect seen.add(places)
+      if not next_ordering(edit places) { break }
+    }
+
+    expect seen.size == orderings
+  }
+}
