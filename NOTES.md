@@ -12,3 +12,14 @@
 5. A mistyped answer never counts as a verdict, and never costs me a spoonful.
 6. The spoonfuls and the minimum that I'm shown are exact, and I'm called lucky just when I came in
    under the minimum.
+
+## Other rules
+- Jars are numbered from 1 in the file's order, not counting blank lines. Two may share a name.
+- A file of entries has to be UTF-8 and list at least one jam. Space around a name is dropped, a tab
+  shows as a space, and any other control character as U+FFFD.
+- An answer may be in either case, with spaces around it. A line of over 1,024 bytes is mistyped.
+- There are no ties, and an answer can't be taken back, since that would offer its pair again.
+- A lone `q` is a mistyped answer and doesn't quit, because it's next to `a` on the keyboard.
+- The end of the input is the same as `quit`. There's no ranking, and nothing is saved.
+- An inconsistent judge is never caught out, because no question's answer follows from earlier ones.
+- Invented names start to repeat after 4,199 jars.
