@@ -31,7 +31,7 @@ data Check {
   jars: TableSize = 8,  // how many jars, where 12 take minutes and 14 take hours
 }
 
-type TableSize = JarCount where it >= 1
+type TableSize = Int where 1 <= it <= 0xffff_ffff  // A jar is numbered by a u32.
 
 Command is cli.Cli
 Demo is cli.Cli
@@ -48,10 +48,12 @@ fn run(command: Command) {
       tasting.judge(invented.jams(options.jars, edit rng))
     }
     :simulate(options) => {
-      tally = simulation.random_tables(options.jars, options.tables, seed_or_random(options.seed))
+      seed = seed_or_random(options.seed)
+      tally = simulation.random_tables(JarCount(options.jars), options.tables, seed)
       io.write_stdout(report.summary(tally))
     }
-    :check(options) => io.write_stdout(report.summary(simulation.every_ordering(options.jars)))
+    :check(options) =>
+      io.write_stdout(report.summary(simulation.every_ordering(JarCount(options.jars))))
   }
 }
 

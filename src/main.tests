@@ -130,7 +130,15 @@ test "a count that's out of range is refused" with scenarios {
   with_tool(() => {
     result = run_command("{command} {count}")
     expect result.exit_code == 2 and result.stdout == ""
-    expect run_command("demo --jars 4294967296").exit_code == 2
+  })
+}
+
+test "too many jars is refused with the true range" with scenarios {
+  with_tool(() => {
+    expect run_command("demo --jars 4294967296") == CommandResult {
+      exit_code: 2,
+      stderr: "jam-judge: --jars must be 1 to 4294967295 (see --help)\n",
+    }
   })
 }
 
