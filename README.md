@@ -45,7 +45,8 @@ or output that fails.
 
 On one core, the simulated judge ranks about 500,000 tables of 36 jars a second. `check` takes under
 a second for 10 jars, and a minute and a half for 12. Placing a jar shifts those above it, so a huge
-table takes quadratic time: 0.3 seconds for 100,000 jars, and 40 for a million.
+table takes quadratic time: 0.3 seconds for 100,000 jars, and 40 for a million. Memory grows with
+the table, and a demo of a million jars takes 100 MB.
 
 ## What's proved, and what isn't
 
