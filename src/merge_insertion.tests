@@ -94,8 +94,8 @@ test "a judge's failure ends the tastings at once, and the ranker can be used ag
   _ = rank_by_scores(edit ranker, nth_ordering(12, 123_456_789))
 }
 
-// The plain version, as a textbook gives it. It returns the jars worst first, and shares only the
-// binary search with the real one.
+// The plain version, as a textbook gives it. It returns the jars worst first, and shares no code
+// with the real one.
 fn plain_sort(jars: [Jar], scores: [Int], edit verdicts: List<Verdict>) -> List<Jar> {
   if jars.size < 2 { return copy jars }
 
@@ -117,14 +117,28 @@ fn plain_sort(jars: [Jar], scores: [Int], edit verdicts: List<Verdict>) -> List<
       chain.find(winners[i]) else panic("a winner is in the chain")
     }
 
-    place = search.find_place(ceiling, position => {
-      plain_taste(losers[i], chain[position], scores, edit verdicts).better == losers[i]
-    })
-
-    chain.insert(place, losers[i])
+    chain.insert(plain_place(losers[i], chain[..ceiling], scores, edit verdicts), losers[i])
   }
 
   chain
+}
+
+// Searches a full binary tree that's just deep enough to have a leaf for each place. The lowest
+// places get the spare leaves, one each, so they're found a tasting sooner.
+fn plain_place(jar: Jar, chain: [Jar], scores: [Int], edit verdicts: List<Verdict>) -> Int {
+  var leaves = range_of(chain.size + 1), spare = 0
+  while leaves.size.count_ones() > 1 {
+    leaves.insert(2 * spare, spare)
+    spare += 1
+  }
+
+  while leaves[0] != leaves[leaves.size - 1] {
+    half = leaves.size / 2
+    is_higher = plain_taste(jar, chain[leaves[half - 1]], scores, edit verdicts).better == jar
+    leaves = if is_higher { copy leaves[half..] } else { copy leaves[..half] }
+  }
+
+  leaves[0]
 }
 
 fn plain_taste(first: Jar, second: Jar, scores: [Int], edit verdicts: List<Verdict>) -> Verdict {
