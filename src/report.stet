@@ -1,6 +1,6 @@
 // What's printed when the judging is over.
 import unicode
-import ./bounds { JarCount }
+import ./bounds { JarCount, factorial, known_worst_case, log2_up }
 import ./merge_insertion { Jar }
 import ./simulation { Tally }
 
@@ -8,6 +8,14 @@ import ./simulation { Tally }
 const spoonfuls_per_tasting = 2
 
 pub fn results(names: [Text], ranking: [Jar], tastings: Int) -> Text {
+  // The table and the remark are both given the true bounds for this many jars.
+  spec true_minimum = log2_up(factorial(names.size))
+  claim before cost_table(_, least, most) {
+    least == true_minimum and most == known_worst_case(names.size)
+  }
+
+  claim before remark(had, least) { had == tastings and least == true_minimum }
+
   jars = JarCount(names.size)
   minimum = bounds.minimum(jars)
   var places = List<List<Text>>()
@@ -48,10 +56,16 @@ fn cost_table(rows: [List<Text>], minimum: Int, worst_case: Int) -> Text {
 }
 
 fn cost_row(label: Str, tastings: Int) -> List<Text> {
+  claim if tastings >= 0 {
+    result == [label.bytes, decimal_with_commas(tastings), decimal_with_commas(2 * tastings)]
+  }
+
   [label, tastings.with_commas(), (tastings * spoonfuls_per_tasting).with_commas()]
 }
 
 fn remark(tastings: Int, minimum: Int) -> Text {
+  claim result.starts_with("Lucky") == (tastings < minimum)
+
   gap = ((tastings - minimum).abs() * spoonfuls_per_tasting).with_noun("spoonful")
   if tastings < minimum { return "Lucky you! That's {gap} under the minimum." }
   if tastings > minimum { return "That's {gap} over the minimum. Have a cup of tea." }

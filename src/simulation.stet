@@ -1,6 +1,6 @@
 // A simulated judge, who gives each jar a secret place and always prefers the one that's higher.
 import random
-import ./bounds { JarCount }
+import ./bounds { JarCount, factorial, known_worst_case, log2_up }
 import ./merge_insertion { Jar, Ranker }
 
 pub type TableCount = Int where it >= 1
@@ -19,11 +19,16 @@ pub data Tally {
 }
 
 fn Tally.new(jars: JarCount) -> Tally {
+  claim result.minimum == log2_up(factorial(jars)) and result.worst_case == known_worst_case(jars)
+
   worst_case = bounds.worst_case(jars)
   Tally { jars, minimum: bounds.minimum(jars), worst_case, fewest: worst_case }
 }
 
 fn Tally.add(edit self, tastings: Int) {
+  claim @lucky_tables == old @lucky_tables + if tastings < @minimum { 1 } else { 0 }
+  claim @minimum == old @minimum and @worst_case == old @worst_case
+
   if tastings > @worst_case { panic("a table took more tastings than the worst case") }
   @tables += 1
   @lucky_tables += Int(tastings < @minimum)
