@@ -2,6 +2,7 @@
 import random
 import ./bounds { JarCount, factorial, known_worst_case, log2_up }
 import ./merge_insertion { Jar, Ranker }
+import ./offers { Offers }
 
 pub type TableCount = Int where it >= 1
 
@@ -38,21 +39,21 @@ fn Tally.add(edit self, tastings: Int) {
 }
 
 pub fn random_tables(jars: JarCount, tables: TableCount, seed: u64) -> Tally {
-  var tally = Tally.new(jars), ranker = Ranker.new(jars), rng = random.new(seed)
-  var places = List.filled_by(jars, i => u32(i))
+  var tally = Tally.new(jars), ranker = Ranker.new(jars), offered = Offers.new(jars)
+  var places = List.filled_by(jars, i => u32(i)), rng = random.new(seed)
   for _ in 0..tables {
     rng.shuffle(edit places)
-    tally.add(judge_table(edit ranker, places))
+    tally.add(judge_table(edit ranker, edit offered, places))
   }
 
   tally
 }
 
 pub fn every_ordering(jars: JarCount) -> Tally {
-  var tally = Tally.new(jars), ranker = Ranker.new(jars)
+  var tally = Tally.new(jars), ranker = Ranker.new(jars), offered = Offers.new(jars)
   var places = List.filled_by(jars, i => u32(i))
   loop {
-    tally.add(judge_table(edit ranker, places))
+    tally.add(judge_table(edit ranker, edit offered, places))
     if not next_ordering(edit places) { return tally }
   }
 }
@@ -74,8 +75,14 @@ fn next_ordering(edit places: [u32]) -> Bool {
 }
 
 // Returns the tastings that it took. places[jar] is where the jar belongs, with 0 for the best.
-fn judge_table(edit ranker: Ranker, places: [u32]) -> Int {
-  ranker.rank((first, second) => places[first] < places[second])
+fn judge_table(edit ranker: Ranker, edit offered: Offers, places: [u32]) -> Int {
+  offered.clear()
+  ranker.rank((first, second) => {
+    offered.add(first, second)
+    places[first] < places[second]
+  })
+
+  if offered.has_repeat() { panic("a pair was offered twice") }
   if not is_right(ranker.ranking, places) { panic("a ranking isn't the judge's own order") }
   ranker.tastings
 }

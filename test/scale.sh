@@ -1,6 +1,6 @@
 #!/bin/sh
 # Runs the simulated judge at the spec's size and far past it. Each run needs under a second, and
-# the program panics if a ranking is wrong or a table goes over the worst case.
+# the program panics if a ranking is wrong, a pair is repeated or a table goes over the worst case.
 set -eu
 
 expect_line() {
