@@ -3,15 +3,13 @@
 // The jars are sorted in place, worst first, and turned around at the end. A Ranker allocates all
 // that it needs when it's made, so one of them can rank any number of tables of the same size.
 import ./bounds { JarCount }
+import ./scorecard { Jar, Pair, Scorecard }
 import ./search
-
-// A jar's position among the entries, from 0.
-pub type Jar = u32
 
 pub type Ranker {
   // These two are the outcome of the latest call to `rank`. The ranking has the best jar first.
   pub readonly ranking: List<Jar>,
-  pub readonly tastings: Int = 0,
+  pub readonly card: Scorecard,
   beaten: BeatenJars,
   // The current round's pairs, in the order of their winners.
   winners: List<Jar>,
@@ -37,6 +35,7 @@ pub fn Ranker.new(jars: JarCount) -> Ranker {
   blank = List.filled(jars, Jar(0))
   Ranker {
     ranking: blank,
+    card: Scorecard.new(),
     beaten: BeatenJars { latest: blank, previous: blank },
     winners: blank,
     losers: blank,
@@ -45,22 +44,17 @@ pub fn Ranker.new(jars: JarCount) -> Ranker {
 
 // Ranks the jars, and calls `prefers_first` once for each tasting. If that fails, so does this, and
 // what's left in `ranking` means nothing.
-pub fn Ranker.rank<E>(edit self, prefers_first: fn(Jar, Jar) -> Bool fails E) {
+pub fn Ranker.rank<E>(edit self, prefers_first: fn(Pair) -> Bool fails E) {
   tested claim @ranking.size == old @ranking.size
   tested claim if succeeds {
     every i, jar in @ranking.sorted() { jar == i }
   }
 
-  tested claim @tastings <= bounds.worst_case(JarCount(@ranking.size))
+  tested claim @card.tastings <= bounds.worst_case(JarCount(@ranking.size))
 
   for i, edit jar in @ranking { jar = Jar(i) }
-  @tastings = 0
-  sort(edit @ranking, edit @beaten, edit @winners, edit @losers, (first, second) => {
-    verdict = prefers_first(first, second)
-    @tastings += 1
-    verdict
-  })
-
+  @card = Scorecard.new()
+  sort(edit @ranking, edit @beaten, edit @winners, edit @losers, edit @card, prefers_first)
   @ranking.reverse()
 }
 
@@ -69,7 +63,8 @@ fn sort<E>(
   edit beaten: BeatenJars,
   edit winners: [Jar],
   edit losers: [Jar],
-  prefers_first: fn(Jar, Jar) -> Bool fails E,
+  edit card: Scorecard,
+  prefers_first: fn(Pair) -> Bool fails E,
 ) {
   if jars.size < 2 { return }
 
@@ -77,17 +72,18 @@ fn sort<E>(
   pairs = jars.size / 2
   for i in 0..pairs {
     (first, second) = (jars[2 * i], jars[2 * i + 1])
-    (winner, loser) = if prefers_first(first, second) { (first, second) } else { (second, first) }
+    is_first = card.taste(first, second, prefers_first)
+    (winner, loser) = if is_first { (first, second) } else { (second, first) }
     jars[i] = winner
     beaten.push(winner, loser)
   }
 
-  sort(edit jars[..pairs], edit beaten, edit winners, edit losers, prefers_first)
+  sort(edit jars[..pairs], edit beaten, edit winners, edit losers, edit card, prefers_first)
 
   winners[..pairs].copy_from(jars[..pairs])
   for i in 0..pairs { losers[i] = beaten.pop(winners[i]) }
   if jars.size % 2 == 1 { losers[pairs] = jars[jars.size - 1] }
-  place_losers(edit jars, winners[..pairs], losers[..jars.size - pairs], prefers_first)
+  place_losers(edit jars, winners[..pairs], losers[..jars.size - pairs], edit card, prefers_first)
 }
 
 // The chain starts with the sorted winners, and has room for the losers after them. losers[i] was
@@ -101,7 +97,8 @@ fn place_losers<E>(
   edit chain: [Jar],
   winners: [Jar],
   losers: [Jar],
-  prefers_first: fn(Jar, Jar) -> Bool fails E,
+  edit card: Scorecard,
+  prefers_first: fn(Pair) -> Bool fails E,
 ) {
   // The worst winner's partner belongs at the bottom, which costs no tasting.
   insert(edit chain[..winners.size + 1], 0, losers[0])
@@ -114,7 +111,7 @@ fn place_losers<E>(
     // it has the earlier winners below it, and the losers from the earlier batches.
     var ceiling = (end - 1) + batch_start
     for i in reverse batch_start..end {
-      place = search.find_place(ceiling, position => prefers_first(losers[i], chain[position]))
+      place = search.find_place(losers[i], chain[..ceiling], edit card, prefers_first)
       size += 1
       insert(edit chain[..size], place, losers[i])
 

@@ -1,13 +1,11 @@
 import random
-
-// One tasting, as the judge saw it.
-data Verdict { better: Jar, worse: Jar }
+import ./scorecard { Verdict }
 
 // Ranks the jars, checks the rules that hold whatever the judge says, and returns the verdicts.
 fn rank_and_check(edit ranker: Ranker, prefers_first: fn(Jar, Jar) -> Bool) -> List<Verdict> {
   size = ranker.ranking.size
   var verdicts = List<Verdict>(), offered = Set<(Jar, Jar)>()
-  ranker.rank((first, second) => {
+  ranker.rank(Pair { first, second } => {
     expect first != second
     expect offered.add((min(first, second), max(first, second)))
     answer = prefers_first(first, second)
@@ -17,8 +15,8 @@ fn rank_and_check(edit ranker: Ranker, prefers_first: fn(Jar, Jar) -> Bool) -> L
   })
 
   expect ranker.ranking.sorted() == all_jars(size)
-  expect ranker.tastings == verdicts.size
-  expect ranker.tastings <= bounds.worst_case(JarCount(size))
+  expect ranker.card.tastings == verdicts.size
+  expect ranker.card.tastings <= bounds.worst_case(JarCount(size))
 
   var places = List.filled(size, 0)
   for place, jar in ranker.ranking { places[jar] = place }
@@ -84,13 +82,13 @@ type Full {}
 
 test "a judge's failure ends the tastings at once, and the ranker can be used again" {
   var ranker = Ranker.new(12), offers = 0
-  expect ranker.rank((_, _) => {
+  expect ranker.rank(_ => {
     offers += 1
     if offers == 15 { fail Full {} }
     true
   }) fails Full {}
 
-  expect offers == 15 and ranker.tastings == 14
+  expect offers == 15 and ranker.card.tastings == 14
   _ = rank_by_scores(edit ranker, nth_ordering(12, 123_456_789))
 }
 

@@ -1,7 +1,7 @@
 // The simulated judge's memory of the pairs that it has been offered at one table.
 import sorted
 import ./bounds { JarCount }
-import ./merge_insertion { Jar }
+import ./scorecard { Jar }
 
 // A grid of bits is the quickest, but its size is quadratic, so a larger table's pairs are listed.
 const max_grid_jars = 8192

@@ -1,7 +1,7 @@
 // What's printed when the judging is over.
 import unicode
 import ./bounds { JarCount, factorial, known_worst_case, log2_up }
-import ./merge_insertion { Jar }
+import ./scorecard { Jar }
 import ./simulation { Tally }
 
 // The judge takes one from each jar of the pair.

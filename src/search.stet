@@ -1,14 +1,23 @@
 // The binary search that places one jar in a chain of ranked jars.
+import ./scorecard { Jar, Pair, Scorecard }
 
-// Returns where a jar belongs in a chain of `size` jars that's sorted worst first. Each call of
-// `beats` is a tasting, against the jar at that position.
-pub inline fn find_place<E>(size: Size, beats: fn(Size) -> Bool fails E) -> Size {
-  claim if succeeds { result <= size }
+// Returns where a jar belongs in a chain that's sorted worst first.
+pub inline fn find_place<E>(
+  jar: Jar,
+  chain: [Jar],
+  edit card: Scorecard,
+  prefers_first: fn(Pair) -> Bool fails E,
+) -> Size {
+  claim if succeeds { result <= chain.size }
 
-  var low: Size = 0, high = size
+  var low: Size = 0, high = chain.size
   while low < high {
     position = low + probe(high - low)
-    if beats(position) { low = position + 1 } else { high = position }
+    if card.taste(jar, chain[position], prefers_first) {
+      low = position + 1
+    } else {
+      high = position
+    }
   }
 
   low

@@ -1,12 +1,13 @@
 // Returns the positions that are tasted while finding a jar that belongs at `place`.
 fn tasted_positions(size: Size, place: Int) -> List<Int> {
-  var tasted = List<Int>()
-  found = find_place(size, position => {
-    tasted.push(position)
-    position < place
+  var tasted = List<Int>(), card = Scorecard.new()
+  found = find_place(Jar(size), List.filled_by(size, i => Jar(i)), edit card, pair => {
+    expect pair.first == size
+    tasted.push(pair.second)
+    pair.second < place
   })
 
-  expect found == place
+  expect found == place and card.tastings == tasted.size
   tasted
 }
 

@@ -1,8 +1,9 @@
 // A simulated judge, who gives each jar a secret place and always prefers the one that's higher.
 import random
 import ./bounds { JarCount, factorial, known_worst_case, log2_up }
-import ./merge_insertion { Jar, Ranker }
+import ./merge_insertion { Ranker }
 import ./offers { Offers }
+import ./scorecard { Jar, Pair }
 
 pub type TableCount = Int where it >= 1
 
@@ -77,14 +78,14 @@ fn next_ordering(edit places: [u32]) -> Bool {
 // Returns the tastings that it took. places[jar] is where the jar belongs, with 0 for the best.
 fn judge_table(edit ranker: Ranker, edit offered: Offers, places: [u32]) -> Int {
   offered.clear()
-  ranker.rank((first, second) => {
+  ranker.rank(Pair { first, second } => {
     offered.add(first, second)
     places[first] < places[second]
   })
 
   if offered.has_repeat() { panic("a pair was offered twice") }
   if not is_right(ranker.ranking, places) { panic("a ranking isn't the judge's own order") }
-  ranker.tastings
+  ranker.card.tastings
 }
 
 fn is_right(ranking: [Jar], places: [u32]) -> Bool {

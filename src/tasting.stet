@@ -1,8 +1,9 @@
 // The conversation with a judge at the terminal.
 import io
 import ./bounds { JarCount }
-import ./merge_insertion { Jar, Ranker }
+import ./merge_insertion { Ranker }
 import ./report
+import ./scorecard { Jar, Pair }
 
 // The judge quit, or the input ended, with the ranking unfinished.
 pub data JudgeLeft { tastings: Int }
@@ -23,7 +24,7 @@ pub fn judge(names: [Text]) {
     """)
 
   var ranker = Ranker.new(jars), tastings = 0
-  ranker.rank((first, second) => {
+  ranker.rank(Pair { first, second } => {
     io.write_stdout("""
 
       Tasting {tastings + 1} of at most {most}
@@ -38,7 +39,7 @@ pub fn judge(names: [Text]) {
     answer == :first
   })
 
-  io.write_stdout("\n" + report.results(names, ranker.ranking, ranker.tastings))
+  io.write_stdout("\n" + report.results(names, ranker.ranking, ranker.card.tastings))
 }
 
 fn label(names: [Text], jar: Jar) -> Text { "{names[jar]} (jar {Int(jar) + 1})" }

@@ -1,0 +1,52 @@
+// The record of one table's tastings. The judge can only be offered a Pair, and only `taste` makes
+// one, so nothing is tasted without being recorded here.
+
+// A jar's position among the entries, from 0.
+pub type Jar = u32
+
+pub type Pair { pub readonly first: Jar, pub readonly second: Jar }
+
+// One tasting, as the judge saw it.
+pub data Verdict { better: Jar, worse: Jar }
+
+pub type Scorecard {
+  pub readonly tastings: Int = 0,
+  // Only proofs read these, so they take no time or memory.
+  pub readonly verdicts: ProofOnly<List<Verdict>> = proof_only([]),
+}
+  claim @tastings == @verdicts.size
+
+pub fn Scorecard.new() -> Scorecard {
+  claim result.tastings == 0
+
+  Scorecard {}
+}
+
+// The judge has tasted these two together, and preferred the first.
+pub spec fn Scorecard.beat(self, better: Jar, worse: Jar) -> Bool {
+  opaque
+
+  @verdicts.has(Verdict { better, worse })
+}
+
+// Offers the judge a pair, and returns true if the first is the better.
+pub inline fn Scorecard.taste<E>(
+  edit self,
+  first: Jar,
+  second: Jar,
+  prefers_first: fn(Pair) -> Bool fails E,
+) -> Bool {
+  claim @tastings == old @tastings + if succeeds { 1 } else { 0 }
+  claim if succeeds {
+    latest = if result { (first, second) } else { (second, first) }
+    every a: Jar {
+      every b: Jar { @beat(a, b) == ((old self).beat(a, b) or (a, b) == latest) }
+    }
+  }
+
+  answer = prefers_first(Pair { first, second })
+  (better, worse) = if answer { (first, second) } else { (second, first) }
+  @verdicts = proof_only(@verdicts + [Verdict { better, worse }])
+  @tastings += 1
+  answer
+}
