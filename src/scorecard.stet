@@ -29,6 +29,15 @@ pub spec fn Scorecard.beat(self, better: Jar, worse: Jar) -> Bool {
   @verdicts.has(Verdict { better, worse })
 }
 
+// No verdict on the earlier card has been lost.
+pub spec fn Scorecard.keeps(self, earlier: Scorecard) -> Bool {
+  every a: Jar {
+    every b: Jar {
+      if earlier.beat(a, b) { @beat(a, b) }
+    }
+  }
+}
+
 // Offers the judge a pair, and returns true if the first is the better.
 pub inline fn Scorecard.taste<E>(
   edit self,

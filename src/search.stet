@@ -8,10 +8,18 @@ pub inline fn find_place<E>(
   edit card: Scorecard,
   prefers_first: fn(Pair) -> Bool fails E,
 ) -> Size {
-  claim if succeeds { result <= chain.size }
+  // The jar beat the one just below its place and lost to the one just above, and no answer that
+  // was given here puts it anywhere else.
+  claim if succeeds { is_narrowed(jar, chain, result, result, old card, card) }
+
+  // It takes no more tastings than any search has to allow for.
+  claim card.tastings <= old card.tastings + chain.size.bit_width()
 
   var low: Size = 0, high = chain.size
   while low < high {
+    invariant is_narrowed(jar, chain, low, high, old card, card)
+    invariant card.tastings + (high - low).bit_width() <= old card.tastings + chain.size.bit_width()
+
     position = low + probe(high - low)
     if card.taste(jar, chain[position], prefers_first) {
       low = position + 1
@@ -21,6 +29,28 @@ pub inline fn find_place<E>(
   }
 
   low
+}
+
+// The tastings between the two cards show that the jar's place is from `low` to `high`.
+pub spec fn is_narrowed(
+  jar: Jar,
+  chain: [Jar],
+  low: Int,
+  high: Int,
+  was: Scorecard,
+  now: Scorecard,
+) -> Bool {
+  0 <= low <= high <= chain.size
+    and (low == 0 or now.beat(jar, chain[low - 1]))
+    and (high == chain.size or now.beat(chain[high], jar))
+    and now.keeps(was)
+    and every a: Jar {
+      every b: Jar {
+        if now.beat(a, b) and not was.beat(a, b) {
+          (a == jar and chain[..low].has(b)) or (b == jar and chain[high..].has(a))
+        }
+      }
+    }
 }
 
 // Returns which of `size` candidates to taste against.
