@@ -2,6 +2,8 @@
 //
 // The jars are sorted in place, worst first, and turned around at the end. A Ranker allocates all
 // that it needs when it's made, so one of them can rank any number of tables of the same size.
+part proofs/merge_insertion
+
 import ./bounds { JarCount }
 import ./scorecard { Jar, Pair, Scorecard }
 import ./search
@@ -15,6 +17,9 @@ pub type Ranker {
   winners: List<Jar>,
   losers: List<Jar>,
 }
+  claim @ranking.size <= JarCount.max_value()
+  claim @beaten.latest.size == @ranking.size and @beaten.previous.size == @ranking.size
+  claim @winners.size == @ranking.size and @losers.size == @ranking.size
 
 // For each jar, a stack of those that it knocked out. The recursion reorders the winners, and this
 // is how they find their partners again. A jar is only knocked out once, so it needs just one link.
@@ -24,14 +29,31 @@ fn BeatenJars.push(edit self, winner: Jar, loser: Jar) {
   @previous[loser] = replace(edit @latest[winner], loser)
 }
 
-// Only call this to undo a push. An empty stack holds leftovers, and isn't marked.
-fn BeatenJars.pop(edit self, winner: Jar) -> Jar {
-  loser = @latest[winner]
-  @latest[winner] = @previous[loser]
-  loser
+// Only call this to undo pushes. An empty stack holds leftovers, and isn't marked.
+inline fn BeatenJars.pop_each(edit self, winners: [Jar], edit losers: [Jar]) {
+  proved require all_different(winners) and losers.size == winners.size
+  claim losers == (old self).tops(winners)
+  claim @previous == old @previous and @latest.size == old @latest.size
+  claim every jar: Jar {
+    @top(jar) == if winners.has(jar) { @below((old self).top(jar)) } else { (old self).top(jar) }
+  }
+
+  for i, winner in winners {
+    invariant @latest.size == old @latest.size
+    invariant every k in 0..i { losers[k] == (old self).top(winners[k]) }
+    invariant every jar: Jar {
+      @top(jar)
+        == if winners[..i].has(jar) { @below((old self).top(jar)) } else { (old self).top(jar) }
+    }
+
+    losers[i] = @latest[winner]
+    @latest[winner] = @previous[losers[i]]
+  }
 }
 
 pub fn Ranker.new(jars: JarCount) -> Ranker {
+  claim result.ranking.size == jars
+
   blank = List.filled(jars, Jar(0))
   Ranker {
     ranking: blank,
@@ -45,17 +67,21 @@ pub fn Ranker.new(jars: JarCount) -> Ranker {
 // Ranks the jars, and calls `prefers_first` once for each tasting. If that fails, so does this, and
 // what's left in `ranking` means nothing.
 pub fn Ranker.rank<E>(edit self, prefers_first: fn(Pair) -> Bool fails E) {
-  tested claim @ranking.size == old @ranking.size
-  tested claim if succeeds {
+  claim @ranking.size == old @ranking.size
+
+  // Every jar is in the ranking exactly once, whatever the judge says.
+  claim if succeeds {
     every i, jar in @ranking.sorted() { jar == i }
   }
 
   tested claim @card.tastings <= bounds.worst_case(JarCount(@ranking.size))
 
   for i, edit jar in @ranking { jar = Jar(i) }
+  spec entries = @ranking
   @card = Scorecard.new()
   sort(edit @ranking, edit @beaten, edit @winners, edit @losers, edit @card, prefers_first)
   @ranking.reverse()
+  proof sorts_to_entries(@ranking, entries)
 }
 
 fn sort<E>(
@@ -66,11 +92,59 @@ fn sort<E>(
   edit card: Scorecard,
   prefers_first: fn(Pair) -> Bool fails E,
 ) {
+  proved require all_different(jars) and beaten.has_room_for(jars)
+  claim beaten.latest.size == old beaten.latest.size
+  claim beaten.previous.size == old beaten.previous.size
+  claim if succeeds {
+    is_permutation(jars, old jars) and beaten.is_restored(old beaten, old jars)
+  }
+
   if jars.size < 2 { return }
 
-  // Pair the jars, and gather the winners at the front. An odd jar stays where it is, at the back.
   pairs = jars.size / 2
-  for i in 0..pairs {
+  pair_up(edit jars, edit beaten, edit card, prefers_first)
+  spec paired = jars
+  spec stacks = beaten
+  proof parts_are_apart(jars[..pairs], beaten.losers(jars), old jars)
+  sort(edit jars[..pairs], edit beaten, edit winners, edit losers, edit card, prefers_first)
+  proof reordering_keeps_pairs(old jars, paired, jars, old beaten, stacks, beaten)
+
+  winners[..pairs].copy_from(jars[..pairs])
+  spec waiting = beaten.losers(jars)
+  beaten.pop_each(winners[..pairs], edit losers[..pairs])
+  if jars.size % 2 == 1 { losers[pairs] = jars[jars.size - 1] }
+  prove losers[..jars.size - pairs] == waiting
+  place_losers(edit jars, winners[..pairs], losers[..jars.size - pairs], edit card, prefers_first)
+}
+
+// Pairs the jars, and gathers the winners at the front. An odd jar stays where it is, at the back.
+inline fn pair_up<E>(
+  edit jars: [Jar],
+  edit beaten: BeatenJars,
+  edit card: Scorecard,
+  prefers_first: fn(Pair) -> Bool fails E,
+) {
+  proved require all_different(jars) and beaten.has_room_for(jars)
+  claim beaten.latest.size == old beaten.latest.size
+  claim beaten.previous.size == old beaten.previous.size
+  claim if succeeds {
+    is_permutation(jars[..jars.size / 2] + beaten.losers(jars), old jars)
+  }
+
+  claim if succeeds {
+    beaten.has_pushed(old beaten, jars[..jars.size / 2], old jars)
+  }
+
+  for i in 0..jars.size / 2 {
+    invariant jars[i..] == (old jars)[i..]
+    invariant beaten.latest.size == old beaten.latest.size
+    invariant beaten.previous.size == old beaten.previous.size
+    invariant every k in 0..i {
+      is_either_order(jars[k], beaten.top(jars[k]), (old jars)[2 * k], (old jars)[2 * k + 1])
+    }
+
+    invariant beaten.has_pushed(old beaten, jars[..i], old jars)
+
     (first, second) = (jars[2 * i], jars[2 * i + 1])
     is_first = card.taste(first, second, prefers_first)
     (winner, loser) = if is_first { (first, second) } else { (second, first) }
@@ -78,12 +152,7 @@ fn sort<E>(
     beaten.push(winner, loser)
   }
 
-  sort(edit jars[..pairs], edit beaten, edit winners, edit losers, edit card, prefers_first)
-
-  winners[..pairs].copy_from(jars[..pairs])
-  for i in 0..pairs { losers[i] = beaten.pop(winners[i]) }
-  if jars.size % 2 == 1 { losers[pairs] = jars[jars.size - 1] }
-  place_losers(edit jars, winners[..pairs], losers[..jars.size - pairs], edit card, prefers_first)
+  proof pairing_is_a_permutation(old jars, jars, beaten)
 }
 
 // The chain starts with the sorted winners, and has room for the losers after them. losers[i] was
@@ -100,31 +169,55 @@ fn place_losers<E>(
   edit card: Scorecard,
   prefers_first: fn(Pair) -> Bool fails E,
 ) {
+  proved require 1 <= winners.size <= losers.size <= winners.size + 1
+  proved require chain.size == winners.size + losers.size and chain[..winners.size] == winners
+  claim if succeeds { is_permutation(chain, winners + losers) }
+
   // The worst winner's partner belongs at the bottom, which costs no tasting.
   insert(edit chain[..winners.size + 1], 0, losers[0])
 
   var size = winners.size + 1, batch_start = 1, batch_end = 3
   while batch_start < losers.size {
+    invariant 1 <= batch_start < batch_end and size == winners.size + min(batch_start, losers.size)
+    invariant is_permutation(chain[..size], winners + losers[..min(batch_start, losers.size)])
+
     end = min(batch_end, losers.size)
 
     // This follows each loser's partner, and for the odd jar it's the end of the chain. At first
     // it has the earlier winners below it, and the losers from the earlier batches.
     var ceiling = (end - 1) + batch_start
     for i in reverse batch_start..end {
+      invariant size == winners.size + batch_start + end - i
+      invariant is_permutation(chain[..size], winners + losers[..batch_start] + losers[i..end])
+
       place = search.find_place(losers[i], chain[..ceiling], edit card, prefers_first)
+      spec before = chain[..size]
       size += 1
       insert(edit chain[..size], place, losers[i])
+      proof one_more_is_placed(
+        before,
+        chain[..size],
+        winners + losers[..batch_start],
+        losers,
+        i,
+        end,
+      )
 
       // The next partner is at or just below the same spot, past any of this batch's losers.
       while chain[ceiling] != winners[i - 1] { ceiling -= 1 }
     }
 
+    prove winners + losers[..batch_start] + losers[batch_start..end] == winners + losers[..end]
     (batch_start, batch_end) = (batch_end, batch_end + 2 * batch_start)
   }
 }
 
 // Moves the jars from `place` up by one, over the last slot, and puts `jar` in the gap.
 fn insert(edit chain: [Jar], place: Int, jar: Jar) {
+  claim 0 <= place < chain.size
+  claim chain == (old chain)[..place] + [jar] + (old chain)[place..chain.size - 1]
+  claim is_permutation(chain, (old chain)[..chain.size - 1] + [jar])
+
   chain.copy_items(place, place + 1, chain.size - 1 - place)
   chain[place] = jar
 }

@@ -1,0 +1,140 @@
+// The terms and lemmas that merge insertion's proofs use on the way to the claims on `Ranker.rank`.
+part of merge_insertion
+
+spec fn all_different(jars: [Jar]) -> Bool { jars.all_distinct(jar => jar) }
+
+spec fn is_either_order(a: Jar, b: Jar, first: Jar, second: Jar) -> Bool {
+  (a == first and b == second) or (a == second and b == first)
+}
+
+spec fn BeatenJars.has_room_for(self, jars: [Jar]) -> Bool {
+  every jar in jars { jar < @latest.size and jar < @previous.size }
+}
+
+// The top of a winner's stack, and what's below a loser on the stack that it's in.
+spec fn BeatenJars.top(self, winner: Jar) -> Jar { @latest.get(winner) else 0 }
+spec fn BeatenJars.below(self, loser: Jar) -> Jar { @previous.get(loser) else 0 }
+
+spec fn BeatenJars.tops(self, winners: [Jar]) -> [Jar] { winners.map(winner => @top(winner)) }
+
+// The losers of a round whose winners are at the front of `jars`, with any odd jar last.
+spec fn BeatenJars.losers(self, jars: [Jar]) -> [Jar] {
+  @tops(jars[..jars.size / 2]) + jars[jars.size / 2 * 2..]
+}
+
+// Each winner has one more jar on its stack, and only the links of this round's jars have changed.
+spec fn BeatenJars.has_pushed(self, was: BeatenJars, winners: [Jar], round: [Jar]) -> Bool {
+  (every winner in winners { @below(@top(winner)) == was.top(winner) })
+    and (every jar: Jar { winners.has(jar) or @top(jar) == was.top(jar) })
+    and (every jar: Jar { round.has(jar) or @below(jar) == was.below(jar) })
+}
+
+// A round has popped all that it pushed, so the earlier rounds' stacks are as they were.
+spec fn BeatenJars.is_restored(self, was: BeatenJars, round: [Jar]) -> Bool {
+  @has_pushed(was, [], round)
+}
+
+proof fn pairs_are_a_permutation(winners: [Jar], losers: [Jar], jars: [Jar]) {
+  require losers.size == winners.size, jars.size == 2 * winners.size
+  require every k in 0..winners.size {
+    is_either_order(winners[k], losers[k], jars[2 * k], jars[2 * k + 1])
+  }
+
+  claim is_permutation(winners + losers, jars)
+
+  n = winners.size
+  if n > 0 {
+    pairs_are_a_permutation(winners[..n - 1], losers[..n - 1], jars[..2 * n - 2])
+  }
+}
+
+proof fn pairing_is_a_permutation(round: [Jar], paired: [Jar], beaten: BeatenJars) {
+  spec pairs = round.size / 2
+
+  require paired.size == round.size, paired[pairs..] == round[pairs..]
+  require every k in 0..pairs {
+    is_either_order(paired[k], beaten.top(paired[k]), round[2 * k], round[2 * k + 1])
+  }
+
+  claim is_permutation(paired[..pairs] + beaten.losers(paired), round)
+
+  pairs_are_a_permutation(paired[..pairs], beaten.tops(paired[..pairs]), round[..2 * pairs])
+  same_end(paired[..pairs], beaten.tops(paired[..pairs]), round[..2 * pairs], round[2 * pairs..])
+  prove paired[2 * pairs..] == round[2 * pairs..]
+  prove round[..2 * pairs] + round[2 * pairs..] == round
+}
+
+proof fn same_end(a: [Jar], b: [Jar], whole: [Jar], end: [Jar]) {
+  require is_permutation(a + b, whole)
+  claim is_permutation(a + (b + end), whole + end)
+}
+
+proof fn same_members(a: [Jar], b: [Jar]) {
+  require is_permutation(a, b)
+  claim every jar: Jar { a.has(jar) == b.has(jar) }
+  claim all_different(a) == all_different(b)
+
+  permutation_distinct(a, b, jar => jar)
+}
+
+// Jars that are all different are split into two parts that have none in common.
+proof fn parts_are_apart(a: [Jar], b: [Jar], whole: [Jar]) {
+  require is_permutation(a + b, whole), all_different(whole)
+  claim all_different(a) and all_different(b)
+  claim every jar: Jar {
+    whole.has(jar) == (a.has(jar) or b.has(jar)) and not (a.has(jar) and b.has(jar))
+  }
+
+  same_members(a + b, whole)
+}
+
+proof fn one_more_is_placed(
+  before: [Jar],
+  after: [Jar],
+  earlier: [Jar],
+  losers: [Jar],
+  i: Int,
+  end: Int,
+) {
+  require 0 <= i < end <= losers.size
+  require is_permutation(before, earlier + losers[i + 1..end])
+  require is_permutation(after, before + [losers[i]])
+  claim is_permutation(after, earlier + losers[i..end])
+
+  prove losers[i..end] == [losers[i]] + losers[i + 1..end]
+}
+
+// Sorting the winners leaves each with the same partner.
+proof fn reordering_keeps_pairs(
+  round: [Jar],
+  paired: [Jar],
+  sorted: [Jar],
+  was: BeatenJars,
+  pushed: BeatenJars,
+  now: BeatenJars,
+) {
+  spec pairs = round.size / 2
+
+  require paired.size == round.size, sorted.size == round.size, all_different(round)
+  require is_permutation(paired[..pairs] + pushed.losers(paired), round)
+  require pushed.has_pushed(was, paired[..pairs], round)
+  require is_permutation(sorted[..pairs], paired[..pairs]), sorted[pairs..] == paired[pairs..]
+  require now.is_restored(pushed, paired[..pairs])
+
+  claim is_permutation(sorted[..pairs] + now.losers(sorted), round)
+  claim now.has_pushed(was, sorted[..pairs], round)
+
+  permutation_map(sorted[..pairs], paired[..pairs], winner => pushed.top(winner))
+  prove now.tops(sorted[..pairs]) == pushed.tops(sorted[..pairs])
+  same_members(sorted[..pairs], paired[..pairs])
+  parts_are_apart(paired[..pairs], pushed.losers(paired), round)
+  prove every i in 0..pairs { not paired[..pairs].has(pushed.top(paired[i])) } by {
+    prove pushed.losers(paired)[i] == pushed.top(paired[i])
+  }
+}
+
+proof fn sorts_to_entries(ranking: [Jar], entries: [Jar]) {
+  require is_permutation(ranking, entries), every i, jar in entries { jar == i }
+  require ranking.size <= JarCount.max_value()
+  claim ranking.sorted() == entries
+}
