@@ -2,7 +2,7 @@
 //
 // The jars are sorted in place, worst first, and turned around at the end. A Ranker allocates all
 // that it needs when it's made, so one of them can rank any number of tables of the same size.
-part proofs/merge_insertion
+part proofs/pairing, proofs/placing, proofs/ranking
 
 import ./bounds { JarCount }
 import ./scorecard { Jar, Pair, Scorecard }
@@ -33,18 +33,11 @@ fn BeatenJars.push(edit self, winner: Jar, loser: Jar) {
 inline fn BeatenJars.pop_each(edit self, winners: [Jar], edit losers: [Jar]) {
   proved require all_different(winners) and losers.size == winners.size
   claim losers == (old self).tops(winners)
-  claim @previous == old @previous and @latest.size == old @latest.size
-  claim every jar: Jar {
-    @top(jar) == if winners.has(jar) { @below((old self).top(jar)) } else { (old self).top(jar) }
-  }
+  claim @latest.size == old @latest.size and @has_popped(old self, winners)
 
   for i, winner in winners {
-    invariant @latest.size == old @latest.size
+    invariant @latest.size == old @latest.size and @has_popped(old self, winners[..i])
     invariant every k in 0..i { losers[k] == (old self).top(winners[k]) }
-    invariant every jar: Jar {
-      @top(jar)
-        == if winners[..i].has(jar) { @below((old self).top(jar)) } else { (old self).top(jar) }
-    }
 
     losers[i] = @latest[winner]
     @latest[winner] = @previous[losers[i]]
@@ -74,14 +67,38 @@ pub fn Ranker.rank<E>(edit self, prefers_first: fn(Pair) -> Bool fails E) {
     every i, jar in @ranking.sorted() { jar == i }
   }
 
+  // Each jar beat the one below it, and no answer goes against the ranking.
+  claim if succeeds { is_ranked(@ranking.reversed(), @card) }
+
+  // So if any scores explain the answers, the ranking is an ordinary sort by those scores.
+  claim if succeeds {
+    every scores: List<Int> {
+      if scores.size == @ranking.size and @card.is_explained_by(scores) {
+        every j in 0..@ranking.size {
+          every i in 0..j { scores[@ranking[i]] > scores[@ranking[j]] }
+        }
+      }
+    }
+  }
+
   tested claim @card.tastings <= bounds.worst_case(JarCount(@ranking.size))
 
   for i, edit jar in @ranking { jar = Jar(i) }
   spec entries = @ranking
   @card = Scorecard.new()
   sort(edit @ranking, edit @beaten, edit @winners, edit @losers, edit @card, prefers_first)
+  spec chain = @ranking
   @ranking.reverse()
   proof sorts_to_entries(@ranking, entries)
+  prove @ranking.reversed() == chain
+  proof scores_fall(@ranking, @card)
+}
+
+// The chain is worst first. Each jar in it beat the one before, and none beat a later one.
+pub spec fn is_ranked(chain: [Jar], card: Scorecard) -> Bool {
+  (every i in 1..chain.size { card.beat(chain[i], chain[i - 1]) }) and every j in 0..chain.size {
+    every i in 0..j { not card.beat(chain[i], chain[j]) }
+  }
 }
 
 fn sort<E>(
@@ -93,10 +110,15 @@ fn sort<E>(
   prefers_first: fn(Pair) -> Bool fails E,
 ) {
   proved require all_different(jars) and beaten.has_room_for(jars)
+  proved require are_strangers(jars, card)
   claim beaten.latest.size == old beaten.latest.size
   claim beaten.previous.size == old beaten.previous.size
   claim if succeeds {
     is_permutation(jars, old jars) and beaten.is_restored(old beaten, old jars)
+  }
+
+  claim if succeeds {
+    is_ranked(jars, card) and has_only_tasted(old jars, old card, card)
   }
 
   if jars.size < 2 { return }
@@ -105,15 +127,18 @@ fn sort<E>(
   pair_up(edit jars, edit beaten, edit card, prefers_first)
   spec paired = jars
   spec stacks = beaten
+  spec paired_card = card
   proof parts_are_apart(jars[..pairs], beaten.losers(jars), old jars)
   sort(edit jars[..pairs], edit beaten, edit winners, edit losers, edit card, prefers_first)
   proof reordering_keeps_pairs(old jars, paired, jars, old beaten, stacks, beaten)
+  proof losers_are_waiting(old jars, paired, jars, stacks, beaten, old card, paired_card, card)
 
   winners[..pairs].copy_from(jars[..pairs])
-  spec waiting = beaten.losers(jars)
+  spec unpopped = beaten
   beaten.pop_each(winners[..pairs], edit losers[..pairs])
   if jars.size % 2 == 1 { losers[pairs] = jars[jars.size - 1] }
-  prove losers[..jars.size - pairs] == waiting
+  prove losers[..jars.size - pairs] == unpopped.losers(jars)
+  proof popping_restores(old beaten, unpopped, beaten, winners[..pairs], old jars)
   place_losers(edit jars, winners[..pairs], losers[..jars.size - pairs], edit card, prefers_first)
 }
 
@@ -133,6 +158,7 @@ inline fn pair_up<E>(
 
   claim if succeeds {
     beaten.has_pushed(old beaten, jars[..jars.size / 2], old jars)
+      and has_paired(jars[..jars.size / 2], beaten, old card, card)
   }
 
   for i in 0..jars.size / 2 {
@@ -144,6 +170,7 @@ inline fn pair_up<E>(
     }
 
     invariant beaten.has_pushed(old beaten, jars[..i], old jars)
+    invariant has_paired(jars[..i], beaten, old card, card)
 
     (first, second) = (jars[2 * i], jars[2 * i + 1])
     is_first = card.taste(first, second, prefers_first)
@@ -169,47 +196,63 @@ fn place_losers<E>(
   edit card: Scorecard,
   prefers_first: fn(Pair) -> Bool fails E,
 ) {
-  proved require 1 <= winners.size <= losers.size <= winners.size + 1
+  spec round = Round { winners, losers, start: old card }
   proved require chain.size == winners.size + losers.size and chain[..winners.size] == winners
-  claim if succeeds { is_permutation(chain, winners + losers) }
+  proved require round.is_ready()
+  claim if succeeds {
+    is_permutation(chain, winners + losers) and is_ranked(chain, card)
+  }
+
+  claim if succeeds { has_only_tasted(winners + losers, old card, card) }
 
   // The worst winner's partner belongs at the bottom, which costs no tasting.
   insert(edit chain[..winners.size + 1], 0, losers[0])
+  proof round.begins(chain[..winners.size + 1])
 
   var size = winners.size + 1, batch_start = 1, batch_end = 3
   while batch_start < losers.size {
-    invariant 1 <= batch_start < batch_end and size == winners.size + min(batch_start, losers.size)
-    invariant is_permutation(chain[..size], winners + losers[..min(batch_start, losers.size)])
+    spec placed = min(batch_start, losers.size)
+
+    invariant 1 <= batch_start < batch_end and size == winners.size + placed
+    invariant round.has_placed(chain[..size], card, placed, placed, placed)
 
     end = min(batch_end, losers.size)
+    proof round.batch_begins(chain[..size], card, batch_start, end)
 
     // This follows each loser's partner, and for the odd jar it's the end of the chain. At first
     // it has the earlier winners below it, and the losers from the earlier batches.
     var ceiling = (end - 1) + batch_start
     for i in reverse batch_start..end {
-      invariant size == winners.size + batch_start + end - i
-      invariant is_permutation(chain[..size], winners + losers[..batch_start] + losers[i..end])
+      invariant size == winners.size + batch_start + end - i and ceiling < batch_start + end
+      invariant round.has_placed(chain[..size], card, batch_start, i, end)
+      invariant round.is_ceiling(ceiling, chain[..size], i - 1)
 
-      place = search.find_place(losers[i], chain[..ceiling], edit card, prefers_first)
       spec before = chain[..size]
+      spec earlier = card
+      place = search.find_place(losers[i], chain[..ceiling], edit card, prefers_first)
       size += 1
       insert(edit chain[..size], place, losers[i])
-      proof one_more_is_placed(
+      proof round.places_one(
         before,
+        earlier,
         chain[..size],
-        winners + losers[..batch_start],
-        losers,
+        card,
+        batch_start,
         i,
         end,
+        ceiling,
+        place,
       )
 
       // The next partner is at or just below the same spot, past any of this batch's losers.
       while chain[ceiling] != winners[i - 1] { ceiling -= 1 }
     }
 
-    prove winners + losers[..batch_start] + losers[batch_start..end] == winners + losers[..end]
+    proof round.batch_ends(chain[..size], card, batch_start, end)
     (batch_start, batch_end) = (batch_end, batch_end + 2 * batch_start)
   }
+
+  proof round.ends(chain, card)
 }
 
 // Moves the jars from `place` up by one, over the last slot, and puts `jar` in the gap.

@@ -18,6 +18,9 @@ pub type Scorecard {
 
 pub fn Scorecard.new() -> Scorecard {
   claim result.tastings == 0
+  claim every a: Jar {
+    every b: Jar { not result.beat(a, b) }
+  }
 
   Scorecard {}
 }
@@ -35,6 +38,15 @@ pub spec fn Scorecard.keeps(self, earlier: Scorecard) -> Bool {
     every b: Jar {
       if earlier.beat(a, b) { @beat(a, b) }
     }
+  }
+}
+
+// The judge has been consistent, and always preferred the jar that has the higher of these scores.
+pub spec fn Scorecard.is_explained_by(self, scores: [Int]) -> Bool {
+  every verdict in @verdicts {
+    scores.get(verdict.better) is some(high)
+      and scores.get(verdict.worse) is some(low)
+      and high > low
   }
 }
 

@@ -1,4 +1,4 @@
-// The terms and lemmas that merge insertion's proofs use on the way to the claims on `Ranker.rank`.
+// Proofs about the first half of a round: pairing the jars, and finding the partners again.
 part of merge_insertion
 
 spec fn all_different(jars: [Jar]) -> Bool { jars.all_distinct(jar => jar) }
@@ -29,9 +29,26 @@ spec fn BeatenJars.has_pushed(self, was: BeatenJars, winners: [Jar], round: [Jar
     and (every jar: Jar { round.has(jar) or @below(jar) == was.below(jar) })
 }
 
+spec fn BeatenJars.has_popped(self, was: BeatenJars, winners: [Jar]) -> Bool {
+  @previous == was.previous and every jar: Jar {
+    @top(jar) == if winners.has(jar) { was.below(was.top(jar)) } else { was.top(jar) }
+  }
+}
+
 // A round has popped all that it pushed, so the earlier rounds' stacks are as they were.
 spec fn BeatenJars.is_restored(self, was: BeatenJars, round: [Jar]) -> Bool {
   @has_pushed(was, [], round)
+}
+
+proof fn popping_restores(
+  was: BeatenJars,
+  pushed: BeatenJars,
+  now: BeatenJars,
+  winners: [Jar],
+  round: [Jar],
+) {
+  require pushed.has_pushed(was, winners, round), now.has_popped(pushed, winners)
+  claim now.is_restored(was, round)
 }
 
 proof fn pairs_are_a_permutation(winners: [Jar], losers: [Jar], jars: [Jar]) {
@@ -88,22 +105,6 @@ proof fn parts_are_apart(a: [Jar], b: [Jar], whole: [Jar]) {
   same_members(a + b, whole)
 }
 
-proof fn one_more_is_placed(
-  before: [Jar],
-  after: [Jar],
-  earlier: [Jar],
-  losers: [Jar],
-  i: Int,
-  end: Int,
-) {
-  require 0 <= i < end <= losers.size
-  require is_permutation(before, earlier + losers[i + 1..end])
-  require is_permutation(after, before + [losers[i]])
-  claim is_permutation(after, earlier + losers[i..end])
-
-  prove losers[i..end] == [losers[i]] + losers[i + 1..end]
-}
-
 // Sorting the winners leaves each with the same partner.
 proof fn reordering_keeps_pairs(
   round: [Jar],
@@ -133,8 +134,60 @@ proof fn reordering_keeps_pairs(
   }
 }
 
-proof fn sorts_to_entries(ranking: [Jar], entries: [Jar]) {
-  require is_permutation(ranking, entries), every i, jar in entries { jar == i }
-  require ranking.size <= JarCount.max_value()
-  claim ranking.sorted() == entries
+// None of these jars has been tasted against another of them.
+spec fn are_strangers(jars: [Jar], card: Scorecard) -> Bool {
+  every a: Jar {
+    every b: Jar {
+      if card.beat(a, b) { not (jars.has(a) and jars.has(b)) }
+    }
+  }
+}
+
+// The tastings between the two cards were all among these jars.
+spec fn has_only_tasted(jars: [Jar], was: Scorecard, now: Scorecard) -> Bool {
+  now.keeps(was) and every a: Jar {
+    every b: Jar {
+      if now.beat(a, b) and not was.beat(a, b) { jars.has(a) and jars.has(b) }
+    }
+  }
+}
+
+// The tastings between the two cards were each winner's against the jar on top of its stack.
+spec fn has_paired(winners: [Jar], beaten: BeatenJars, was: Scorecard, now: Scorecard) -> Bool {
+  every a: Jar {
+    every b: Jar {
+      now.beat(a, b) == (was.beat(a, b) or (winners.has(a) and b == beaten.top(a)))
+    }
+  }
+}
+
+// The losers sit out the winners' tastings, so each has still only met its partner.
+proof fn losers_are_waiting(
+  round: [Jar],
+  paired: [Jar],
+  sorted: [Jar],
+  pushed: BeatenJars,
+  now: BeatenJars,
+  start: Scorecard,
+  middle: Scorecard,
+  card: Scorecard,
+) {
+  spec pairs = round.size / 2
+  spec winners = sorted[..pairs]
+  spec losers = now.losers(sorted)
+
+  require paired.size == round.size, sorted.size == round.size, all_different(round), pairs >= 1
+  require is_permutation(winners + losers, round), is_permutation(winners, paired[..pairs])
+  require now.is_restored(pushed, paired[..pairs])
+  require are_strangers(round, start), has_paired(paired[..pairs], pushed, start, middle)
+  require has_only_tasted(paired[..pairs], middle, card), is_ranked(winners, card)
+
+  claim Round { winners, losers, start: card }.is_ready() and has_only_tasted(round, start, card)
+  claim every jar: Jar { (winners + losers).has(jar) == round.has(jar) }
+
+  same_members(winners + losers, round)
+  same_members(winners, paired[..pairs])
+  parts_are_apart(winners, losers, round)
+  prove every k in 0..pairs { losers[k] == pushed.top(winners[k]) }
+  prove every k in 0..losers.size { Round { winners, losers, start: card }.is_waiting(k, card) }
 }
