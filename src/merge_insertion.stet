@@ -150,6 +150,7 @@ inline fn pair_up<E>(
   prefers_first: fn(Pair) -> Bool fails E,
 ) {
   proved require all_different(jars) and beaten.has_room_for(jars)
+  proved require are_strangers(jars, card)
   claim beaten.latest.size == old beaten.latest.size
   claim beaten.previous.size == old beaten.previous.size
   claim if succeeds {
@@ -229,6 +230,7 @@ fn place_losers<E>(
 
       spec before = chain[..size]
       spec earlier = card
+      proof round.next_is_new(before, card, batch_start, i, end, ceiling)
       place = search.find_place(losers[i], chain[..ceiling], edit card, prefers_first)
       size += 1
       insert(edit chain[..size], place, losers[i])

@@ -15,6 +15,14 @@ pub type Scorecard {
   pub readonly verdicts: ProofOnly<List<Verdict>> = proof_only([]),
 }
   claim @tastings == @verdicts.size
+  // No pair is tasted twice, in either order.
+  claim every j in 0..@verdicts.size {
+    every i in 0..j { not is_same_pair(@verdicts[i], @verdicts[j]) }
+  }
+
+spec fn is_same_pair(a: Verdict, b: Verdict) -> Bool {
+  (a.better == b.better and a.worse == b.worse) or (a.better == b.worse and a.worse == b.better)
+}
 
 pub fn Scorecard.new() -> Scorecard {
   claim result.tastings == 0
@@ -30,6 +38,11 @@ pub spec fn Scorecard.beat(self, better: Jar, worse: Jar) -> Bool {
   opaque
 
   @verdicts.has(Verdict { better, worse })
+}
+
+// These are two different jars, and haven't been tasted together.
+pub spec fn Scorecard.is_new_pair(self, a: Jar, b: Jar) -> Bool {
+  a != b and not @beat(a, b) and not @beat(b, a)
 }
 
 // No verdict on the earlier card has been lost.
@@ -57,6 +70,8 @@ pub inline fn Scorecard.taste<E>(
   second: Jar,
   prefers_first: fn(Pair) -> Bool fails E,
 ) -> Bool {
+  // Callers prove this before the offer is made, so it covers one that's never answered too.
+  proved require @is_new_pair(first, second)
   claim @tastings == old @tastings + if succeeds { 1 } else { 0 }
   claim if succeeds {
     latest = if result { (first, second) } else { (second, first) }

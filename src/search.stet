@@ -8,6 +8,8 @@ pub inline fn find_place<E>(
   edit card: Scorecard,
   prefers_first: fn(Pair) -> Bool fails E,
 ) -> Size {
+  proved require is_new_to(jar, chain, card)
+
   // The jar beat the one just below its place and lost to the one just above, and no answer that
   // was given here puts it anywhere else.
   claim if succeeds { is_narrowed(jar, chain, result, result, old card, card) }
@@ -29,6 +31,11 @@ pub inline fn find_place<E>(
   }
 
   low
+}
+
+// The chain has no jar twice, and this one can still be tasted against any of them.
+pub spec fn is_new_to(jar: Jar, chain: [Jar], card: Scorecard) -> Bool {
+  chain.all_distinct(other => other) and every other in chain { card.is_new_pair(jar, other) }
 }
 
 // The tastings between the two cards show that the jar's place is from `low` to `high`.

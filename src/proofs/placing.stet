@@ -109,6 +109,26 @@ proof fn Round.members(self, chain: [Jar], first: Int, next: Int, end: Int) {
   same_members(chain, @winners + @losers[..first] + @losers[next..end])
 }
 
+// The only jar in the chain that losers[i] has met is its partner, and the search stops short of
+// it.
+proof fn Round.next_is_new(
+  self,
+  chain: [Jar],
+  card: Scorecard,
+  first: Int,
+  i: Int,
+  end: Int,
+  ceiling: Int,
+) {
+  require @has_placed(chain, card, first, i + 1, end), 1 <= first <= i < end <= @losers.size
+  require @is_ceiling(ceiling, chain, i)
+  claim search.is_new_to(@losers[i], chain[..ceiling], card)
+
+  unfold @has_placed(chain, card, first, i + 1, end)
+  @members(chain, first, i + 1, end)
+  prove @is_waiting(i, card)
+}
+
 proof fn Round.places_one(
   self,
   chain: [Jar],
