@@ -2,9 +2,9 @@
 //
 // The jars are sorted in place, worst first, and turned around at the end. A Ranker allocates all
 // that it needs when it's made, so one of them can rank any number of tables of the same size.
-part proofs/pairing, proofs/placing, proofs/ranking
+part proofs/pairing, proofs/placing, proofs/cost, proofs/ranking
 
-import ./bounds { JarCount }
+import ./bounds { JarCount, known_worst_case, log2_up }
 import ./scorecard { Jar, Pair, Scorecard }
 import ./search
 
@@ -81,7 +81,8 @@ pub fn Ranker.rank<E>(edit self, prefers_first: fn(Pair) -> Bool fails E) {
     }
   }
 
-  tested claim @card.tastings <= bounds.worst_case(JarCount(@ranking.size))
+  // The tastings stay within the worst case, even with one that the judge left unanswered.
+  claim @card.tastings + Int(fails) <= known_worst_case(@ranking.size)
 
   for i, edit jar in @ranking { jar = Jar(i) }
   spec entries = @ranking
@@ -121,8 +122,11 @@ fn sort<E>(
     is_ranked(jars, card) and has_only_tasted(old jars, old card, card)
   }
 
+  claim card.tastings + Int(fails) <= old card.tastings + known_worst_case(jars.size)
+
   if jars.size < 2 { return }
 
+  proof worst_case_by_rounds(jars.size)
   pairs = jars.size / 2
   pair_up(edit jars, edit beaten, edit card, prefers_first)
   spec paired = jars
@@ -162,7 +166,10 @@ inline fn pair_up<E>(
       and has_paired(jars[..jars.size / 2], beaten, old card, card)
   }
 
+  claim card.tastings + Int(fails) <= old card.tastings + jars.size / 2
+
   for i in 0..jars.size / 2 {
+    invariant card.tastings == old card.tastings + i
     invariant jars[i..] == (old jars)[i..]
     invariant beaten.latest.size == old beaten.latest.size
     invariant beaten.previous.size == old beaten.previous.size
@@ -206,6 +213,8 @@ fn place_losers<E>(
 
   claim if succeeds { has_only_tasted(winners + losers, old card, card) }
 
+  claim card.tastings + Int(fails) <= old card.tastings + placing_cost(losers.size)
+
   // The worst winner's partner belongs at the bottom, which costs no tasting.
   insert(edit chain[..winners.size + 1], 0, losers[0])
   proof round.begins(chain[..winners.size + 1])
@@ -214,7 +223,8 @@ fn place_losers<E>(
   while batch_start < losers.size {
     spec placed = min(batch_start, losers.size)
 
-    invariant 1 <= batch_start < batch_end and size == winners.size + placed
+    invariant card.tastings <= old card.tastings + placing_cost(placed)
+    invariant is_batch(batch_start, batch_end) and size == winners.size + placed
     invariant round.has_placed(chain[..size], card, placed, placed, placed)
 
     end = min(batch_end, losers.size)
@@ -224,6 +234,8 @@ fn place_losers<E>(
     // it has the earlier winners below it, and the losers from the earlier batches.
     var ceiling = (end - 1) + batch_start
     for i in reverse batch_start..end {
+      invariant card.tastings
+        <= old card.tastings + placing_cost(batch_start) + placing_cost(end) - placing_cost(i)
       invariant size == winners.size + batch_start + end - i and ceiling < batch_start + end
       invariant round.has_placed(chain[..size], card, batch_start, i, end)
       invariant round.is_ceiling(ceiling, chain[..size], i - 1)
@@ -231,6 +243,7 @@ fn place_losers<E>(
       spec before = chain[..size]
       spec earlier = card
       proof round.next_is_new(before, card, batch_start, i, end, ceiling)
+      proof search_is_paid_for(ceiling, batch_start, batch_end, i, end, losers.size)
       place = search.find_place(losers[i], chain[..ceiling], edit card, prefers_first)
       size += 1
       insert(edit chain[..size], place, losers[i])
@@ -251,6 +264,7 @@ fn place_losers<E>(
     }
 
     proof round.batch_ends(chain[..size], card, batch_start, end)
+    proof next_batch(batch_start, batch_end)
     (batch_start, batch_end) = (batch_end, batch_end + 2 * batch_start)
   }
 

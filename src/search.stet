@@ -15,7 +15,7 @@ pub inline fn find_place<E>(
   claim if succeeds { is_narrowed(jar, chain, result, result, old card, card) }
 
   // It takes no more tastings than any search has to allow for.
-  claim card.tastings <= old card.tastings + chain.size.bit_width()
+  claim card.tastings + Int(fails) <= old card.tastings + chain.size.bit_width()
 
   var low: Size = 0, high = chain.size
   while low < high {
