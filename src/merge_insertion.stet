@@ -2,6 +2,8 @@
 //
 // The jars are sorted in place, worst first, and turned around at the end. A Ranker allocates all
 // that it needs when it's made, so one of them can rank any number of tables of the same size.
+must only panic explicitly
+
 part proofs/pairing, proofs/placing, proofs/cost, proofs/ranking
 
 import ./bounds { JarCount, known_worst_case, log2_up }
@@ -26,12 +28,15 @@ pub type Ranker {
 type BeatenJars { latest: List<Jar>, previous: List<Jar> }
 
 fn BeatenJars.push(edit self, winner: Jar, loser: Jar) {
+  proved require winner < @latest.size and loser < @previous.size
+
   @previous[loser] = replace(edit @latest[winner], loser)
 }
 
 // Only call this to undo pushes. An empty stack holds leftovers, and isn't marked.
 inline fn BeatenJars.pop_each(edit self, winners: [Jar], edit losers: [Jar]) {
   proved require all_different(winners) and losers.size == winners.size
+  proved require @has_room_for(winners) and @has_room_for(@tops(winners))
   claim losers == (old self).tops(winners)
   claim @latest.size == old @latest.size and @has_popped(old self, winners)
 
@@ -112,6 +117,7 @@ fn sort<E>(
 ) {
   proved require all_different(jars) and beaten.has_room_for(jars)
   proved require are_strangers(jars, card)
+  proved require winners.size >= jars.size and losers.size >= jars.size
   claim beaten.latest.size == old beaten.latest.size
   claim beaten.previous.size == old beaten.previous.size
   claim if succeeds {
@@ -136,6 +142,8 @@ fn sort<E>(
   sort(edit jars[..pairs], edit beaten, edit winners, edit losers, edit card, prefers_first)
   proof reordering_keeps_pairs(old jars, paired, jars, old beaten, stacks, beaten)
   proof losers_are_waiting(old jars, paired, jars, stacks, beaten, old card, paired_card, card)
+
+  proof room_for_pairs(old jars, jars, beaten)
 
   winners[..pairs].copy_from(jars[..pairs])
   spec unpopped = beaten
@@ -260,7 +268,12 @@ fn place_losers<E>(
       )
 
       // The next partner is at or just below the same spot, past any of this batch's losers.
-      while chain[ceiling] != winners[i - 1] { ceiling -= 1 }
+      proof round.next_partner_is_below(chain[..size], card, batch_start, i, end, ceiling + 1)
+      while chain[ceiling] != winners[i - 1] {
+        invariant 0 <= ceiling < size and chain[..ceiling + 1].has(winners[i - 1])
+
+        ceiling -= 1
+      }
     }
 
     proof round.batch_ends(chain[..size], card, batch_start, end)
@@ -273,7 +286,7 @@ fn place_losers<E>(
 
 // Moves the jars from `place` up by one, over the last slot, and puts `jar` in the gap.
 fn insert(edit chain: [Jar], place: Int, jar: Jar) {
-  claim 0 <= place < chain.size
+  proved require 0 <= place < chain.size
   claim chain == (old chain)[..place] + [jar] + (old chain)[place..chain.size - 1]
   claim is_permutation(chain, (old chain)[..chain.size - 1] + [jar])
 

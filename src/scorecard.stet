@@ -1,5 +1,6 @@
 // The record of one table's tastings. The judge can only be offered a Pair, and only `taste` makes
 // one, so nothing is tasted without being recorded here.
+must only panic explicitly
 
 // A jar's position among the entries, from 0.
 pub type Jar = u32

@@ -1,4 +1,6 @@
 // The binary search that places one jar in a chain of ranked jars.
+must only panic explicitly
+
 import ./scorecard { Jar, Pair, Scorecard }
 
 // Returns where a jar belongs in a chain that's sorted worst first.

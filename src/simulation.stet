@@ -77,6 +77,8 @@ fn next_ordering(edit places: [u32]) -> Bool {
 
 // Returns the tastings that it took. places[jar] is where the jar belongs, with 0 for the best.
 fn judge_table(edit ranker: Ranker, edit offered: Offers, places: [u32]) -> Int {
+  claim terminates
+
   offered.clear()
   ranker.rank(Pair { first, second } => {
     offered.add(first, second)

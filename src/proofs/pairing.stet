@@ -134,6 +134,16 @@ proof fn reordering_keeps_pairs(
   }
 }
 
+proof fn room_for_pairs(round: [Jar], jars: [Jar], beaten: BeatenJars) {
+  spec winners = jars[..jars.size / 2]
+
+  require beaten.has_room_for(round), is_permutation(winners + beaten.losers(jars), round)
+
+  claim beaten.has_room_for(winners) and beaten.has_room_for(beaten.tops(winners))
+
+  same_members(winners + beaten.losers(jars), round)
+}
+
 // None of these jars has been tasted against another of them.
 spec fn are_strangers(jars: [Jar], card: Scorecard) -> Bool {
   every a: Jar {

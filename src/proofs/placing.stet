@@ -212,3 +212,26 @@ proof fn Round.others_still_wait(
     if k != i and not searched.has(@losers[k]) and @is_waiting(k, was) { @is_waiting(k, now) }
   }
 }
+
+// winners[i] beat winners[i - 1], so it's higher in the chain.
+proof fn Round.next_partner_is_below(
+  self,
+  chain: [Jar],
+  card: Scorecard,
+  first: Int,
+  i: Int,
+  end: Int,
+  ceiling: Int,
+) {
+  require @has_placed(chain, card, first, i, end),
+    is_ranked(@winners, @start),
+    1 <= i < @losers.size
+  require @is_ceiling(ceiling, chain, i)
+  claim chain[..ceiling].has(@winners[i - 1])
+
+  unfold @has_placed(chain, card, first, i, end)
+  @members(chain, first, i, end)
+  parts_are_apart(@winners, @losers, @winners + @losers)
+  prove chain.has(@winners[i - 1])
+  prove i == @winners.size or card.beat(@winners[i], @winners[i - 1])
+}
