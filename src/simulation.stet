@@ -78,6 +78,8 @@ fn next_ordering(edit places: [u32]) -> Bool {
 // Returns the tastings that it took. places[jar] is where the jar belongs, with 0 for the best.
 fn judge_table(edit ranker: Ranker, edit offered: Offers, places: [u32]) -> Int {
   claim terminates
+  claim last Offers.has_repeat returned false
+  claim last is_right returned true
 
   offered.clear()
   ranker.rank(Pair { first, second } => {
@@ -91,6 +93,10 @@ fn judge_table(edit ranker: Ranker, edit offered: Offers, places: [u32]) -> Int 
 }
 
 fn is_right(ranking: [Jar], places: [u32]) -> Bool {
+  claim result
+    == (ranking.size == places.size
+      and every place, jar in ranking { places.get(jar) is some(own) and own == place })
+
   if ranking.size != places.size { return false }
   for place, jar in ranking {
     if places[jar] != place { return false }

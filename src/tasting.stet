@@ -25,6 +25,10 @@ pub fn judge(names: [Text]) {
 
   var ranker = Ranker.new(jars), tastings = 0
   ranker.rank(Pair { first, second } => {
+    // The ranker only hears of an a or a b, and is told the right one.
+    claim if succeeds and result { last ask returned :first }
+    claim if succeeds and not result { last ask returned :second }
+
     io.write_stdout("""
 
       Tasting {tastings + 1} of at most {most}
@@ -46,6 +50,11 @@ fn label(names: [Text], jar: Jar) -> Text { "{names[jar]} (jar {Int(jar) + 1})" 
 
 // Asks until there's an answer. The end of the input counts as quitting.
 fn ask() -> Answer {
+  // A verdict comes from the line that was read last, and never from a mistyped one.
+  claim if succeeds and result != :quit {
+    last io.read_stdin_line returned some(line) and parse_answer(line) == result
+  }
+
   loop {
     io.write_stdout("Which is better? ")
     line = io.read_stdin_line(max_answer_bytes) catch io.Error { reason: :too_large, .. } {
@@ -60,6 +69,10 @@ fn ask() -> Answer {
 
 // A lone q doesn't quit, because it's next to a on the keyboard and quitting loses every tasting.
 fn parse_answer(line: [u8]) -> Answer? {
+  spec typed = line.trim()
+  claim (result == :first) == (typed == "a" or typed == "A")
+  claim (result == :second) == (typed == "b" or typed == "B")
+
   word = line.trim().lower_ascii()
   match try word.utf8() {
     "a" => :first
