@@ -52,6 +52,46 @@ test "a mistyped answer changes nothing, and isn't a tasting" with scenarios {
   })
 }
 
+type TentSize = Int where 1 <= it <= 14
+type Typed = a | b | oops
+
+// Reads the jar's number from each line of a demo that starts with `prefix` and ends as "(jar 3)".
+fn offered_jars(screen: Str, prefix: Str) -> List<Text> {
+  screen.lines().filter(line => line.starts_with(prefix)).map(line => {
+    copy (line.cut_text("(jar ").1 else panic("an offer has a number")).trim_suffix(")")
+  })
+}
+
+// The proofs stop at the ranker, so this checks the same rules on what the judge sees.
+test "whatever is typed, the screen keeps the rules" (jars: TentSize, typed: List<Typed>)
+    with scenarios {
+  lines = typed + List.filled(bounds.worst_case(JarCount(jars)), Typed.a)
+  answers = lines.filter(line => line != :oops)
+  with_tool(() => {
+    result =
+      run_command("demo --jars {jars} --seed 1", input: lines.map(line => "{line.name}\n").join(""))
+    expect result.exit_code == 0
+
+    (questions, some(results)) =
+      result.stdout.cut_text("The ranking\n") else panic("there's a ranking")
+    rows = results.lines().map(line => line.words().map(word => copy word))
+    ranking = rows[..jars].map(row => row[2])
+    expect Set.of(ranking) == Set.of(List.filled_by(jars, i => "{i + 1}"))
+
+    (firsts, seconds) = (offered_jars(questions, "  a) "), offered_jars(questions, "  b) "))
+    var pairs = Set<List<Text>>()
+    for i, first in firsts {
+      expect pairs.add([first, seconds[i]].sorted())
+      expect ranking.first_where(jar => jar == first or jar == seconds[i])
+        == if answers[i] == :a { first } else { seconds[i] }
+      expect questions.contains("Tasting {i + 1} of")
+    }
+
+    expect pairs.size <= bounds.worst_case(JarCount(jars))
+    expect rows.has(["You", "had", "{pairs.size}", "{2 * pairs.size}"])
+  })
+}
+
 test "an answer that isn't UTF-8 is only mistyped" with scenarios {
   with_tool(() => {
     result = run_command("taste three", input: concat([[u8(0xff)], "\nb\nb\n"]))
