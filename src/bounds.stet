@@ -61,6 +61,7 @@ pub fn worst_case(jars: JarCount) -> Int {
 
   var total = 0, cost = 0
   for k in 1..Int(jars) + 1 {
+    // The terms before k have been added, and `cost` is the last of them.
     invariant total == known_worst_case(k - 1)
     invariant cost == max(log2_up(3 * (k - 1)) - 2, 0)
 

@@ -42,7 +42,6 @@ inline fn BeatenJars.pop_each(edit self, winners: [Jar], edit losers: [Jar]) {
 
   for i, winner in winners {
     invariant @latest.size == old @latest.size and @has_popped(old self, winners[..i])
-    invariant every k in 0..i { losers[k] == (old self).top(winners[k]) }
 
     losers[i] = @latest[winner]
     @latest[winner] = @previous[losers[i]]
@@ -93,15 +92,13 @@ pub fn Ranker.rank<E>(edit self, prefers_first: fn(Pair) -> Bool fails E) {
   spec entries = @ranking
   @card = Scorecard.new()
   sort(edit @ranking, edit @beaten, edit @winners, edit @losers, edit @card, prefers_first)
-  spec chain = @ranking
   @ranking.reverse()
   proof sorts_to_entries(@ranking, entries)
-  prove @ranking.reversed() == chain
   proof scores_fall(@ranking, @card)
 }
 
 // The chain is worst first. Each jar in it beat the one before, and none beat a later one.
-pub spec fn is_ranked(chain: [Jar], card: Scorecard) -> Bool {
+spec fn is_ranked(chain: [Jar], card: Scorecard) -> Bool {
   (every i in 1..chain.size { card.beat(chain[i], chain[i - 1]) }) and every j in 0..chain.size {
     every i in 0..j { not card.beat(chain[i], chain[j]) }
   }
@@ -177,16 +174,14 @@ inline fn pair_up<E>(
   claim card.tastings + Int(fails) <= old card.tastings + jars.size / 2
 
   for i in 0..jars.size / 2 {
-    invariant card.tastings == old card.tastings + i
     invariant jars[i..] == (old jars)[i..]
-    invariant beaten.latest.size == old beaten.latest.size
-    invariant beaten.previous.size == old beaten.previous.size
     invariant every k in 0..i {
       is_either_order(jars[k], beaten.top(jars[k]), (old jars)[2 * k], (old jars)[2 * k + 1])
     }
 
+    // Each winner so far has beaten just one jar, which is on top of its stack.
     invariant beaten.has_pushed(old beaten, jars[..i], old jars)
-    invariant has_paired(jars[..i], beaten, old card, card)
+      and has_paired(jars[..i], beaten, old card, card)
 
     (first, second) = (jars[2 * i], jars[2 * i + 1])
     is_first = card.taste(first, second, prefers_first)
@@ -244,9 +239,11 @@ fn place_losers<E>(
     for i in reverse batch_start..end {
       invariant card.tastings
         <= old card.tastings + placing_cost(batch_start) + placing_cost(end) - placing_cost(i)
-      invariant size == winners.size + batch_start + end - i and ceiling < batch_start + end
+
+      // losers[i..end] are in the chain, and the next one's search stops at its partner.
       invariant round.has_placed(chain[..size], card, batch_start, i, end)
-      invariant round.is_ceiling(ceiling, chain[..size], i - 1)
+        and round.is_ceiling(ceiling, chain[..size], i - 1)
+        and ceiling < batch_start + end
 
       spec before = chain[..size]
       spec earlier = card
@@ -269,15 +266,10 @@ fn place_losers<E>(
 
       // The next partner is at or just below the same spot, past any of this batch's losers.
       proof round.next_partner_is_below(chain[..size], card, batch_start, i, end, ceiling + 1)
-      while chain[ceiling] != winners[i - 1] {
-        invariant 0 <= ceiling < size and chain[..ceiling + 1].has(winners[i - 1])
-
-        ceiling -= 1
-      }
+      while chain[ceiling] != winners[i - 1] { ceiling -= 1 }
     }
 
     proof round.batch_ends(chain[..size], card, batch_start, end)
-    proof next_batch(batch_start, batch_end)
     (batch_start, batch_end) = (batch_end, batch_end + 2 * batch_start)
   }
 

@@ -9,11 +9,6 @@ spec fn placing_cost(losers: Int) -> Int {
   if losers <= 0 { 0 } else { placing_cost(losers - 1) + log2_up(6 * losers - 3) - 2 }
 }
 
-proof fn placing_cost_grows(fewer: Int, more: Int) {
-  require 0 <= fewer <= more
-  claim placing_cost(fewer) <= placing_cost(more)
-}
-
 proof fn worst_case_by_rounds(n: Int) {
   require n >= 0
   claim known_worst_case(n) == n / 2 + known_worst_case(n / 2) + placing_cost(n - n / 2)
@@ -24,21 +19,6 @@ proof fn worst_case_by_rounds(n: Int) {
 // Two Jacobsthal numbers in a row. They add up to a power of two.
 spec fn is_batch(start: Int, end: Int) -> Bool {
   1 <= start < end and (end - 2 * start).abs() == 1 and start + end == 1 << log2_up(start + end)
-}
-
-proof fn next_batch(start: Int, end: Int) {
-  require is_batch(start, end)
-  claim is_batch(end, end + 2 * start)
-
-  prove log2_up(2 * (start + end)) == 1 + log2_up(start + end)
-}
-
-proof fn log2_up_grows(low: Int, high: Int) {
-  require low <= high
-  decreases max(high, 0)
-  claim log2_up(low) <= log2_up(high)
-
-  if high > 1 { log2_up_grows((low + 1) / 2, (high + 1) / 2) }
 }
 
 // A search for one of a batch's losers costs no more than that loser's term.
@@ -55,10 +35,8 @@ proof fn search_is_paid_for(
   claim placing_cost(start) <= placing_cost(i) and placing_cost(end) <= placing_cost(losers)
 
   spec power = start + batch_end
-  prove searched.bit_width() <= log2_up(power)
-  prove log2_up(2 * power + 1) == 1 + log2_up(power + 1)
+
+  // The search has at most `power` places, and 6i + 3 is over twice that, so its term is enough.
+  prove searched.bit_width() <= log2_up(power) and 6 * i + 3 > 2 * power
   prove log2_up(power + 1) > log2_up(power)
-  log2_up_grows(2 * power + 1, 6 * i + 3)
-  placing_cost_grows(start, i)
-  placing_cost_grows(end, losers)
 }

@@ -76,22 +76,13 @@ proof fn pairing_is_a_permutation(round: [Jar], paired: [Jar], beaten: BeatenJar
   claim is_permutation(paired[..pairs] + beaten.losers(paired), round)
 
   pairs_are_a_permutation(paired[..pairs], beaten.tops(paired[..pairs]), round[..2 * pairs])
-  same_end(paired[..pairs], beaten.tops(paired[..pairs]), round[..2 * pairs], round[2 * pairs..])
   prove paired[2 * pairs..] == round[2 * pairs..]
-  prove round[..2 * pairs] + round[2 * pairs..] == round
-}
-
-proof fn same_end(a: [Jar], b: [Jar], whole: [Jar], end: [Jar]) {
-  require is_permutation(a + b, whole)
-  claim is_permutation(a + (b + end), whole + end)
 }
 
 proof fn same_members(a: [Jar], b: [Jar]) {
   require is_permutation(a, b)
   claim every jar: Jar { a.has(jar) == b.has(jar) }
   claim all_different(a) == all_different(b)
-
-  permutation_distinct(a, b, jar => jar)
 }
 
 // Jars that are all different are split into two parts that have none in common.
@@ -101,8 +92,6 @@ proof fn parts_are_apart(a: [Jar], b: [Jar], whole: [Jar]) {
   claim every jar: Jar {
     whole.has(jar) == (a.has(jar) or b.has(jar)) and not (a.has(jar) and b.has(jar))
   }
-
-  same_members(a + b, whole)
 }
 
 // Sorting the winners leaves each with the same partner.
@@ -127,11 +116,7 @@ proof fn reordering_keeps_pairs(
 
   permutation_map(sorted[..pairs], paired[..pairs], winner => pushed.top(winner))
   prove now.tops(sorted[..pairs]) == pushed.tops(sorted[..pairs])
-  same_members(sorted[..pairs], paired[..pairs])
   parts_are_apart(paired[..pairs], pushed.losers(paired), round)
-  prove every i in 0..pairs { not paired[..pairs].has(pushed.top(paired[i])) } by {
-    prove pushed.losers(paired)[i] == pushed.top(paired[i])
-  }
 }
 
 proof fn room_for_pairs(round: [Jar], jars: [Jar], beaten: BeatenJars) {

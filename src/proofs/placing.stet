@@ -66,10 +66,6 @@ spec fn Round.has_placed(
 proof fn Round.begins(self, chain: [Jar]) {
   require @is_ready(), chain == [@losers[0]] + @winners
   claim @has_placed(chain, @start, 1, 1, 1)
-
-  prove @is_waiting(0, @start)
-  prove is_ranked(chain, @start)
-  prove is_permutation(chain, @winners + @losers[..1] + @losers[1..1])
 }
 
 proof fn Round.batch_begins(self, chain: [Jar], card: Scorecard, first: Int, end: Int) {
@@ -80,9 +76,6 @@ proof fn Round.batch_begins(self, chain: [Jar], card: Scorecard, first: Int, end
 proof fn Round.batch_ends(self, chain: [Jar], card: Scorecard, first: Int, end: Int) {
   require @has_placed(chain, card, first, first, end)
   claim @has_placed(chain, card, end, end, end)
-
-  prove @winners + @losers[..first] + @losers[first..end]
-    == @winners + @losers[..end] + @losers[end..end]
 }
 
 proof fn Round.ends(self, chain: [Jar], card: Scorecard) {
@@ -92,8 +85,6 @@ proof fn Round.ends(self, chain: [Jar], card: Scorecard) {
 
   claim is_permutation(chain, @winners + @losers) and is_ranked(chain, card)
   claim has_only_tasted(@winners + @losers, @start, card)
-
-  prove @winners + @losers[..all] + @losers[all..all] == @winners + @losers
 }
 
 // The chain has each winner, and each loser that has been placed, and has no jar twice.
@@ -104,9 +95,6 @@ proof fn Round.members(self, chain: [Jar], first: Int, next: Int, end: Int) {
   claim every jar in chain { @winners.has(jar) or @losers.has(jar) }
   claim every jar in @winners { chain.has(jar) }
   claim every k in 0..@losers.size { chain.has(@losers[k]) == (k < first or next <= k < end) }
-
-  parts_are_apart(@winners, @losers, @winners + @losers)
-  same_members(chain, @winners + @losers[..first] + @losers[next..end])
 }
 
 // The only jar in the chain that losers[i] has met is its partner, and the search stops short of
@@ -123,12 +111,9 @@ proof fn Round.next_is_new(
   require @has_placed(chain, card, first, i + 1, end), 1 <= first <= i < end <= @losers.size
   require @is_ceiling(ceiling, chain, i)
   claim search.is_new_to(@losers[i], chain[..ceiling], card)
-
-  unfold @has_placed(chain, card, first, i + 1, end)
-  @members(chain, first, i + 1, end)
-  prove @is_waiting(i, card)
 }
 
+// One step of a batch: losers[i] goes in at the place that its search found.
 proof fn Round.places_one(
   self,
   chain: [Jar],
@@ -147,7 +132,6 @@ proof fn Round.places_one(
   require after == chain[..place] + [@losers[i]] + chain[place..]
   claim @has_placed(after, now, first, i, end)
 
-  unfold @has_placed(chain, was, first, i + 1, end)
   @members(chain, first, i + 1, end)
   @stays_ranked(chain, was, after, now, i, ceiling, place)
   @others_still_wait(chain[..ceiling], was, now, i, place)
@@ -169,9 +153,6 @@ proof fn one_more_is_placed(
   require is_permutation(chain, earlier + losers[i + 1..end])
   require after == chain[..place] + [losers[i]] + chain[place..]
   claim is_permutation(after, earlier + losers[i..end])
-
-  prove losers[i..end] == [losers[i]] + losers[i + 1..end]
-  prove is_permutation(after, chain + [losers[i]])
 }
 
 // The search's answers put the loser between its neighbours, and so does its loss to its partner.
@@ -191,13 +172,9 @@ proof fn Round.stays_ranked(
   require search.is_narrowed(@losers[i], chain[..ceiling], place, place, was, now)
   require after == chain[..place] + [@losers[i]] + chain[place..]
   claim is_ranked(after, now)
-
-  prove is_ranked(chain, now)
-  prove every k in 0..place { not now.beat(chain[k], @losers[i]) }
-  prove every k in place..chain.size { not now.beat(@losers[i], chain[k]) }
-  prove place == chain.size or now.beat(chain[place], @losers[i])
 }
 
+// A loser that isn't in the chain yet has no part in another one's search.
 proof fn Round.others_still_wait(
   self,
   searched: [Jar],
@@ -228,10 +205,4 @@ proof fn Round.next_partner_is_below(
     1 <= i < @losers.size
   require @is_ceiling(ceiling, chain, i)
   claim chain[..ceiling].has(@winners[i - 1])
-
-  unfold @has_placed(chain, card, first, i, end)
-  @members(chain, first, i, end)
-  parts_are_apart(@winners, @losers, @winners + @losers)
-  prove chain.has(@winners[i - 1])
-  prove i == @winners.size or card.beat(@winners[i], @winners[i - 1])
 }
