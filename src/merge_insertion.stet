@@ -139,7 +139,6 @@ fn sort<E>(
   sort(edit jars[..pairs], edit beaten, edit winners, edit losers, edit card, prefers_first)
   proof reordering_keeps_pairs(old jars, paired, jars, old beaten, stacks, beaten)
   proof losers_are_waiting(old jars, paired, jars, stacks, beaten, old card, paired_card, card)
-
   proof room_for_pairs(old jars, jars, beaten)
 
   winners[..pairs].copy_from(jars[..pairs])

@@ -50,9 +50,10 @@ fn label(names: [Text], jar: Jar) -> Text { "{names[jar]} (jar {Int(jar) + 1})" 
 
 // Asks until there's an answer. The end of the input counts as quitting.
 fn ask() -> Answer {
-  // A verdict comes from the line that was read last, and never from a mistyped one.
-  claim if succeeds and result != :quit {
-    last io.read_stdin_line returned some(line) and parse_answer(line) == result
+  // The answer is what the latest line says, so a mistyped line is neither a verdict nor a quit.
+  claim if succeeds {
+    (last io.read_stdin_line returned some(line) and parse_answer(line) == result)
+      or (last io.read_stdin_line returned none and result == :quit)
   }
 
   loop {
