@@ -44,28 +44,52 @@ or output that fails.
 ## Speed
 
 On one core, the simulated judge ranks about 500,000 tables of 36 jars a second. `check` takes under
-a second for 10 jars, and a minute and a half for 12. Placing a jar shifts those above it, so a huge
-table takes quadratic time: 0.3 seconds for 100,000 jars, and 40 for a million. Memory grows with
-the table, and a demo of a million jars takes 100 MB.
+a second for 10 jars, and two minutes for 12. Placing a jar shifts those above it, so a huge table
+takes quadratic time: 0.4 seconds for 100,000 jars, and 40 for a million. Memory grows with the
+table. For a million jars, a demo takes 100 MB, and `simulate`, which remembers each pair, 170 MB.
 
 ## What's proved, and what isn't
 
-**Proved:** in the search that places a jar, the jar that's picked to taste against is one of those
-still in question, and the candidates on either side of it need at least one tasting fewer at worst.
-The place that's found is within the part of the ranking that was searched. Each step of `check`
-only rearranges the table. That's all: the ranking as a whole isn't proved.
+**Proved of the ranker,** for a table of any size and any answers:
+- Every jar is in a finished ranking exactly once.
+- Each jar beat the one just below it, and no answer goes against the ranking. So if the answers
+  are consistent with some scores, the ranking is an ordinary sort by those scores.
+- No pair is offered twice, in either order, and no jar is offered against itself.
+- The tastings never exceed Ford-Johnson's known worst case, even counting one that's left
+  unanswered. Each search of n jars takes at most log2(n + 1) tastings, rounded up.
+- Its indexes and arithmetic stay in range, apart from the tasting counter, which is guarded. It
+  always ends for the simulated judge.
+
+Those proofs are about a scorecard, which `Scorecard.taste` fills in as it asks the judge. No other
+code can make a pair to offer. That this one short function asks just once, and records the pair and
+the answer as they were given, is only tested.
+
+**Proved around it:**
+- The minimum is exactly log2(n!), rounded up, and the worst case is exactly Knuth's sum. The proof
+  takes those formulas from the literature, and relies on the claims of Stet's big integers.
+- A judge's report is worked out from those two numbers. Its remark begins with "Lucky" just when
+  the tastings are under the minimum, and each row of whole tastings has twice as many spoonfuls.
+  Handing the report the ranking and the count, and laying it out, are only tested.
+- The ranker only gets a verdict from a line that says `a` or `b`, and is told the right one. A
+  mistyped line is neither a verdict nor a quit. Which jar is shown as `a` is only tested.
+- A simulation's tally starts with the true bounds, and counts a table as lucky just when it's under
+  its minimum. Its check of a ranking passes only the judge's own order. Its other figures, and
+  printing them, are only tested.
+- Each step of `check` only rearranges the table. That it meets every ordering is only tested.
 
 **Tested:**
-- The ranking matches an ordinary sort and has every jar once, no pair is offered twice, and the
-  tastings stay within the worst case. These are tried on every ordering of up to 8 jars, where the
-  total tastings also equal Knuth's, and on shuffled tables of up to 1,368 jars, where each question
-  is compared with a plain version's.
-- A judge who answers by whim still gets a ranking that agrees with every answer.
+- The ranker's rules again, as the judge sees them: on every ordering of up to 8 jars, where the
+  total tastings also equal Knuth's, and for a judge who answers by whim. On shuffled tables of up
+  to 1,368 jars, each question is compared with that of a separate, plain version.
+- The same rules on the screen, for generated mixes of answers and typos, with up to 14 jars.
 - Both bounds match the published tables, and `check` meets each ordering once (up to 6 jars).
-- The prompts, mistyped answers, the report and the exit codes.
+- The simulated judge's memory of its pairs agrees with a plain set.
+- Reading the entries, the invented jams, the prompts, the reports and the exit codes.
 
-**Checked at run time:** `simulate` and `check` panic if a ranking is wrong or a table goes over the
-worst case. Indexes and arithmetic that aren't proved safe are guarded.
+**Checked at run time:** `simulate` and `check` panic if a ranking is wrong, a pair is offered twice
+or a table goes over the worst case. Outside the ranker, indexes and arithmetic that aren't proved
+safe are guarded.
 
 The algorithm is in src/merge_insertion.stet and src/search.stet, and the bounds are in
-src/bounds.stet.
+src/bounds.stet. The rules are the claims on `Ranker.rank` and in src/scorecard.stet, and the lemmas
+behind them are in src/proofs/. `stet prove --list-claims` lists every claim.
