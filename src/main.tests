@@ -129,6 +129,21 @@ test "a lone jar wins without a tasting" with scenarios {
   })
 }
 
+test "a line that only looks blank isn't a jar" with scenarios {
+  // Two files that each began with a byte-order mark, and then a list that was pasted from the web.
+  entries = each(
+    "\u{feff}Damson\r\nQuince\r\n\u{feff}\r\nMarrow\r\n",
+    "Damson\n\u{200b}\nQuince\n \u{200e} \nMarrow\n",
+  )
+
+  answers = "b\n".repeat(7)
+  with_tool(() => {
+    write_file("entries", entries)
+    expect run_command("taste entries", input: answers)
+      == run_command("taste three", input: answers)
+  })
+}
+
 test "a file that can't be used is refused before any tasting" with scenarios {
   with_tool(() => {
     write_file("empty", "\n")
