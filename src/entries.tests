@@ -11,3 +11,48 @@ test "a list with no jams, or one that isn't UTF-8, is refused" {
   expect parse(each("", "\n \n")) fails :no_jams
   expect parse(['a', '\n', '\n', 0xff]) fails :not_utf8(3)
 }
+
+test "no space or invisible character of Unicode's makes a jar" {
+  property = each("White_Space", "Default_Ignorable_Code_Point")
+  ranges = unicode.property_ranges(property) else panic("Unicode has that property")
+  for range in ranges.chunks(2) {
+    for code in range[0]..=range[1] {
+      c = Char.of(u32(code)) else panic("these ranges only hold characters")
+      expect parse("Damson\n{c}\n {c}{c} \nQuince") == ["Damson", "Quince"]
+    }
+  }
+}
+
+table Piece      | text: Str {
+  space          | " "
+  tab            | "\t"
+  no_break_space | "\u{a0}"
+  order_mark     | "\u{feff}"
+  zero_width     | "\u{200b}"
+  direction_mark | "\u{200e}"
+  soft_hyphen    | "\u{ad}"
+  jam            | "Jam"
+}
+
+test "the jars are just the lines that show something, in order" (lines: List<List<Piece>>) {
+  var contents = "", expected = List<Text>()
+  for i, pieces in lines {
+    label = "Jam {i}."
+    contents.add(pieces.map(piece => copy piece.text).join("").replace("Jam", label) + "\n")
+    if pieces.has(:jam) { expected.push(label) }
+  }
+
+  if expected.is_empty() {
+    expect parse(contents) fails :no_jams
+    return
+  }
+
+  names = parse(contents)
+  expect names.size == expected.size
+  for i, name in names { expect name.contains(expected[i]) }
+}
+
+test "a name keeps the invisible characters that shape it" {
+  name = each("توت\u{200c}فرنگی", "Plum ❤\u{fe0f}")
+  expect parse(name) == [name]
+}
