@@ -14,7 +14,8 @@
    under the minimum.
 
 ## Other rules
-- Jars are numbered from 1 in the file's order, not counting blank lines. Two may share a name.
+- Jars are numbered from 1 in the file's order, not counting blank lines. A line is blank if it has
+  only spaces and invisible characters. Two jars may share a name.
 - A file of entries has to be UTF-8 and list at least one jam. Space around a name is dropped, a tab
   shows as a space, and any other control character as U+FFFD.
 - An answer may be in either case, with spaces around it. A line of over 1,024 bytes is mistyped.

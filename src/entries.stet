@@ -12,11 +12,17 @@ pub fn parse(contents: [u8]) -> List<Text> {
   for line in (contents.strip_prefix(byte_order_mark) else contents).split('\n') {
     line_number += 1
     name = unicode.trim(line.utf8() else fail Problem.not_utf8(line_number))
-    if not name.is_empty() {
+    if shows_something(name) {
       names.push(printf.replace_control_chars(name.replace("\t", " ")))
     }
   }
 
   if names.is_empty() { fail Problem.no_jams }
   names
+}
+
+// Joined files and pasted text leave invisible characters on lines that look blank. Str.is_blank
+// only knows some of them.
+fn shows_something(line: Str) -> Bool {
+  line.chars.any(c => not c.is_space() and not unicode.is_default_ignorable(c))
 }
