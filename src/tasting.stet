@@ -29,6 +29,10 @@ pub fn judge(names: [Text]) {
     claim if succeeds and result { last ask returned :first }
     claim if succeeds and not result { last ask returned :second }
 
+    // No answer is thrown away, and only quitting counts as leaving.
+    claim ask.calls.size <= 1
+    claim (fails JudgeLeft) == (ask returned :quit)
+
     io.write_stdout("""
 
       Tasting {tastings + 1} of at most {most}
@@ -56,6 +60,13 @@ fn ask() -> Answer {
       or (last io.read_stdin_line returned none and result == :quit)
   }
 
+  // And every line before that one was mistyped.
+  claim before io.read_stdin_line(_) {
+    every io.read_stdin_line(_) returned earlier {
+      earlier is some(line) and parse_answer(line) is none
+    }
+  }
+
   loop {
     io.write_stdout("Which is better? ")
     line = io.read_stdin_line(max_answer_bytes) catch io.Error { reason: :too_large, .. } {
@@ -73,6 +84,7 @@ fn parse_answer(line: [u8]) -> Answer? {
   spec typed = line.trim()
   claim (result == :first) == (typed == "a" or typed == "A")
   claim (result == :second) == (typed == "b" or typed == "B")
+  claim (result == :quit) == typed.equals_no_case_ascii("quit")
 
   word = line.trim().lower_ascii()
   match try word.utf8() {
