@@ -88,6 +88,9 @@ pub fn Ranker.rank<E>(edit self, prefers_first: fn(Pair) -> Bool fails E) {
   // The tastings stay within the worst case, even with one that the judge left unanswered.
   claim @card.tastings + Int(fails) <= known_worst_case(@ranking.size)
 
+  // The card has every tasting, so none was made on a spare card or lost by starting again.
+  claim Scorecard.taste.calls.size == @card.tastings + Int(fails)
+
   for i, edit jar in @ranking { jar = Jar(i) }
   spec entries = @ranking
   @card = Scorecard.new()
@@ -126,6 +129,7 @@ fn sort<E>(
   }
 
   claim card.tastings + Int(fails) <= old card.tastings + known_worst_case(jars.size)
+  claim card.unrecorded_since(old card) == Int(fails)
 
   if jars.size < 2 { return }
 
@@ -171,8 +175,10 @@ inline fn pair_up<E>(
   }
 
   claim card.tastings + Int(fails) <= old card.tastings + jars.size / 2
+  claim card.unrecorded_since(old card) == Int(fails)
 
   for i in 0..jars.size / 2 {
+    invariant card.unrecorded_since(old card) == 0
     invariant jars[i..] == (old jars)[i..]
     invariant every k in 0..i {
       is_either_order(jars[k], beaten.top(jars[k]), (old jars)[2 * k], (old jars)[2 * k + 1])
@@ -216,6 +222,7 @@ fn place_losers<E>(
   claim if succeeds { has_only_tasted(winners + losers, old card, card) }
 
   claim card.tastings + Int(fails) <= old card.tastings + placing_cost(losers.size)
+  claim card.unrecorded_since(old card) == Int(fails)
 
   // The worst winner's partner belongs at the bottom, which costs no tasting.
   insert(edit chain[..winners.size + 1], 0, losers[0])
@@ -225,6 +232,7 @@ fn place_losers<E>(
   while batch_start < losers.size {
     spec placed = min(batch_start, losers.size)
 
+    invariant card.unrecorded_since(old card) == 0
     invariant card.tastings <= old card.tastings + placing_cost(placed)
     invariant is_batch(batch_start, batch_end) and size == winners.size + placed
     invariant round.has_placed(chain[..size], card, placed, placed, placed)
@@ -236,6 +244,7 @@ fn place_losers<E>(
     // it has the earlier winners below it, and the losers from the earlier batches.
     var ceiling = (end - 1) + batch_start
     for i in reverse batch_start..end {
+      invariant card.unrecorded_since(old card) == 0
       invariant card.tastings
         <= old card.tastings + placing_cost(batch_start) + placing_cost(end) - placing_cost(i)
 

@@ -1,5 +1,5 @@
 // The record of one table's tastings. The judge can only be offered a Pair, and only `taste` makes
-// one, so nothing is tasted without being recorded here.
+// one, so each tasting is recorded on a card.
 must only panic explicitly
 
 // A jar's position among the entries, from 0.
@@ -55,6 +55,12 @@ pub spec fn Scorecard.keeps(self, earlier: Scorecard) -> Bool {
   }
 }
 
+// How many of a function's tastings haven't been added to this card. That should only be one that
+// the judge left unanswered.
+pub spec fn Scorecard.unrecorded_since(self, earlier: Scorecard) -> Int {
+  Scorecard.taste.calls.size - (@tastings - earlier.tastings)
+}
+
 // The judge has been consistent, and always preferred the jar that has the higher of these scores.
 pub spec fn Scorecard.is_explained_by(self, scores: [Int]) -> Bool {
   every verdict in @verdicts {
@@ -81,9 +87,19 @@ pub inline fn Scorecard.taste<E>(
     }
   }
 
-  answer = prefers_first(Pair { first, second })
+  // The judge is offered this pair just once, and the result is what they said.
+  claim offer.calls.size == 1
+  claim before offer(pair, _) { pair.first == first and pair.second == second }
+  claim if succeeds { last offer returned result }
+
+  answer = offer(Pair { first, second }, prefers_first)
   (better, worse) = if answer { (first, second) } else { (second, first) }
   @verdicts = proof_only(@verdicts + [Verdict { better, worse }])
   @tastings += 1
   answer
+}
+
+// A claim can't name the calls of a callback, so they all go through here.
+inline fn offer<E>(pair: Pair, prefers_first: fn(Pair) -> Bool fails E) -> Bool {
+  prefers_first(pair)
 }
