@@ -3,7 +3,7 @@ import random
 import ./bounds { JarCount, factorial, known_worst_case, log2_up }
 import ./merge_insertion { Ranker }
 import ./offers { Offers }
-import ./scorecard { Jar, Pair }
+import ./scorecard { Jar }
 
 pub type TableCount = Int where it >= 1
 
@@ -81,10 +81,16 @@ fn judge_table(edit ranker: Ranker, edit offered: Offers, places: [u32]) -> Int 
   claim last Offers.has_repeat returned false
   claim last is_right returned true
 
+  // The pairs are looked at after the last tasting, and before they're forgotten.
+  claim before Offers.clear(_) { Ranker.rank never called }
+  claim before Offers.has_repeat(_) { Ranker.rank returned _ }
+
   offered.clear()
-  ranker.rank(Pair { first, second } => {
-    offered.add(first, second)
-    places[first] < places[second]
+  ranker.rank(pair => {
+    claim Offers.add(_, pair.first, pair.second) called
+
+    offered.add(pair.first, pair.second)
+    places[pair.first] < places[pair.second]
   })
 
   if offered.has_repeat() { panic("a pair was offered twice") }
