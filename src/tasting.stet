@@ -15,6 +15,16 @@ const max_answer_bytes = 1024
 
 // Offers the jams in pairs until they're ranked, and then prints the results.
 pub fn judge(names: [Text]) {
+  // The report is given the ranker's own ranking and count.
+  claim before report.results(listed, ranking, count) {
+    listed == names
+      and any Ranker.rank(finished, _) returned _ {
+        ranking == finished.ranking
+          and count == finished.card.tastings
+          and ranking.size == names.size
+      }
+  }
+
   jars = JarCount(names.size)
   most = bounds.worst_case(jars)
   io.write_stdout("""
