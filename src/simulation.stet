@@ -1,4 +1,6 @@
 // A simulated judge, who gives each jar a secret place and always prefers the one that's higher.
+part proofs/orderings
+
 import random
 import ./bounds { JarCount, factorial, known_worst_case, log2_up }
 import ./merge_insertion { Ranker }
@@ -63,15 +65,39 @@ pub fn every_ordering(jars: JarCount) -> Tally {
 fn next_ordering(edit places: [u32]) -> Bool {
   claim is_permutation(places, old places)
 
+  // It only stops at the last ordering. Each step is forwards, and skips none.
+  spec is_ordering = (old places).all_distinct(place => place)
+  claim if is_ordering { result == not is_falling(old places, 0) }
+  claim if is_ordering and result { is_earlier(old places, places) }
+  claim if is_ordering and result {
+    every other: List<u32> {
+      if is_permutation(other, places) {
+        not (is_earlier(old places, other) and is_earlier(other, places))
+      }
+    }
+  }
+
   // The falling run at the end has no later ordering, so the item before it has to go up.
   var run = places.size - 1
-  while run > 0 and places[run - 1] > places[run] { run -= 1 }
+  while run > 0 and places[run - 1] > places[run] {
+    invariant is_falling(places, run)
+
+    run -= 1
+  }
+
   if run <= 0 { return false }
 
   var successor = places.size - 1
-  while places[successor] < places[run - 1] { successor -= 1 }
+  while places[successor] < places[run - 1] {
+    invariant every i in successor + 1..places.size { places[i] < places[run - 1] }
+
+    successor -= 1
+  }
+
   places.swap(run - 1, successor)
+  prove if is_ordering { is_falling(places, run) }
   places[run..].reverse()
+  proof if is_ordering { step_skips_none(old places, places, run - 1) }
   true
 }
 
