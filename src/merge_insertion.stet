@@ -179,6 +179,8 @@ inline fn pair_up<E>(
 
   for i in 0..jars.size / 2 {
     invariant card.unrecorded_since(old card) == 0
+
+    // Gathering the winners never overwrites a jar that's still to be paired.
     invariant jars[i..] == (old jars)[i..]
     invariant every k in 0..i {
       is_either_order(jars[k], beaten.top(jars[k]), (old jars)[2 * k], (old jars)[2 * k + 1])

@@ -88,14 +88,9 @@ fn next_ordering(edit places: [u32]) -> Bool {
   if run <= 0 { return false }
 
   var successor = places.size - 1
-  while places[successor] < places[run - 1] {
-    invariant every i in successor + 1..places.size { places[i] < places[run - 1] }
-
-    successor -= 1
-  }
+  while places[successor] < places[run - 1] { successor -= 1 }
 
   places.swap(run - 1, successor)
-  prove if is_ordering { is_falling(places, run) }
   places[run..].reverse()
   proof if is_ordering { step_skips_none(old places, places, run - 1) }
   true

@@ -38,5 +38,4 @@ proof fn search_is_paid_for(
 
   // The search has at most `power` places, and 6i + 3 is over twice that, so its term is enough.
   prove searched.bit_width() <= log2_up(power) and 6 * i + 3 > 2 * power
-  prove log2_up(power + 1) > log2_up(power)
 }

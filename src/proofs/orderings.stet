@@ -54,8 +54,4 @@ proof fn is_not_between(was: [u32], other: [u32], now: [u32], pivot: Int, i: Int
 proof fn comes_from_the_rest(a: [u32], b: [u32], at: Int) {
   require is_permutation(a, b), 0 <= at < a.size, a[..at] == b[..at]
   claim a[at..].has(b[at])
-
-  prove a == a[..at] + a[at..] and b == b[..at] + b[at..]
-
-  permutation_count_of(a, b, b[at])
 }

@@ -136,7 +136,6 @@ proof fn Round.places_one(
   @stays_ranked(chain, was, after, now, i, ceiling, place)
   @others_still_wait(chain[..ceiling], was, now, i, place)
   one_more_is_placed(chain, after, @winners + @losers[..first], @losers, i, end, place)
-  prove @ends_with_winners(after, end)
   prove has_only_tasted(@winners + @losers, @start, now)
 }
 
