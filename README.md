@@ -39,7 +39,7 @@ The minimum is log2(n!) tastings, rounded up. No method can promise fewer for ev
 jars, though a lucky ordering may take fewer.
 
 It exits with 1 if the judge leaves early, and with 2 for a bad option, an unusable file, or input
-or output that fails.
+or output that fails. If a table is too large for memory, it exits with 102 or the system kills it.
 
 ## Speed
 
@@ -61,21 +61,26 @@ table. For a million jars, a demo takes 100 MB, and `simulate`, which remembers 
   always ends for the simulated judge.
 
 Those proofs are about a scorecard, which `Scorecard.taste` fills in as it asks the judge. No other
-code can make a pair to offer. That this one short function asks just once, and records the pair and
-the answer as they were given, is only tested.
+code can make a pair to offer, and every tasting is proved to be on the ranker's own card, with the
+pair and the answer that passed through `offer`. A claim can't name a callback's calls, so it's only
+tested that the ranker hands the judge on unchanged, and that only `offer` calls it, just once.
 
 **Proved around it:**
 - The minimum is exactly log2(n!), rounded up, and the worst case is exactly Knuth's sum. The proof
   takes those formulas from the literature, and relies on the claims of Stet's big integers.
 - A judge's report is worked out from those two numbers. Its remark begins with "Lucky" just when
   the tastings are under the minimum, and each row of whole tastings has twice as many spoonfuls.
-  Handing the report the ranking and the count, and laying it out, are only tested.
-- The ranker only gets a verdict from a line that says `a` or `b`, and is told the right one. A
-  mistyped line is neither a verdict nor a quit. Which jar is shown as `a` is only tested.
+  It's given the ranker's own ranking and count. Laying it out, and the number in the remark, are
+  only tested.
+- The ranker only gets a verdict from a line that says `a` or `b`, and is told the right one. No
+  such answer is thrown away, and the judge is only taken to have left at `quit` or the end of the
+  input. Which jar is shown as `a` is only tested.
 - A simulation's tally starts with the true bounds, and counts a table as lucky just when it's under
-  its minimum. Its check of a ranking passes only the judge's own order. Its other figures, and
-  printing them, are only tested.
-- Each step of `check` only rearranges the table. That it meets every ordering is only tested.
+  its minimum. Its check of a ranking passes only the judge's own order, and every pair that's
+  offered is handed to the judge's memory. That memory, the tally's other figures and printing them
+  are only tested.
+- Each step of `check` goes to the very next ordering, and there's a step from every ordering but
+  the last. That it starts at the first, and judges each one, is only tested.
 
 **Tested:**
 - The ranker's rules again, as the judge sees them: on every ordering of up to 8 jars, where the
