@@ -1,26 +1,29 @@
 # Notes
 
 ## Open questions
-- **How many spoonfuls is a tasting?** The spec doesn't say. Here it's two, one from each jar. The
-  report gives both tastings and spoonfuls, so it reads correctly either way.
-- **Should there be a largest table?** The spec gives none, so `--jars` takes up to 4,294,967,295.
-  A demo needs about 100 bytes a jar, so the largest run out of memory, and `check` takes days from
-  15 jars. A limit would refuse those at once.
-- **Should a lone carriage return end a line of entries?** Here only a line feed does. So a file
-  with old Mac line endings is read as one jam, which wins without a tasting.
-- **Should a judging that's cut short be saved?** Here it isn't, so a stray Ctrl-C or Ctrl-D loses
-  every tasting so far. The answers could be kept in a file, to carry on from.
+- **Should `taste` give the results of a finished record that's read-only?** Here it doesn't. It
+  opens every record for writing before the welcome, so that no tasting is wasted on one that can't
+  be kept, and exits with 2 if it can't. `standings` still shows that record's ranking.
 
 ## Rules that must always hold
 1. If my answers are consistent, the ranking is the one that an ordinary sort would give.
 2. Every jar is in the ranking exactly once, whatever I answer.
-3. I'm never offered the same pair twice.
+3. I'm never offered the same pair twice. A pair that I left unanswered is still the same tasting
+   when I carry on, and counts once.
 4. I never taste more pairs than Ford-Johnson's known worst case.
 5. A mistyped answer never counts as a verdict, and never costs me a spoonful.
 6. The spoonfuls and the minimum that I'm shown are exact, and I'm called lucky just when I came in
    under the minimum.
+7. With a record, however often I stop, even by a crash, no verdict is lost once the screen has
+   moved on. I'm never asked an answered pair again, and I get the same questions and results as in
+   one sitting.
+8. The standings give each jar exactly the places that the verdicts leave possible, and a finished
+   record's standings are its ranking.
+9. A file that's refused as a record is left exactly as it was.
 
 ## Other rules
+- A tasting is two spoonfuls, one from each jar.
+- There's no largest table, though `--jars` stops at 4,294,967,295, which is the last jar number.
 - Jars are numbered from 1 in the file's order, not counting blank lines. A line is blank if it has
   only spaces and invisible characters. Two jars may share a name.
 - A file of entries has to be UTF-8 and list at least one jam. Space around a name is dropped, a tab
@@ -29,6 +32,15 @@
   ending, is mistyped.
 - There are no ties, and an answer can't be taken back, since that would offer its pair again.
 - A lone `q` is a mistyped answer and doesn't quit, because it's next to `a` on the keyboard.
-- The end of the input is the same as `quit`. There's no ranking, and nothing is saved.
+- The end of the input is the same as `quit`. There's no ranking, and without a record nothing is
+  saved.
 - An inconsistent judge is never caught out, because no question's answer follows from earlier ones.
 - Invented names start to repeat after 4,199 jars.
+- A record's form is exact. It's refused for a carriage return, a byte-order mark, a blank line, a
+  leading zero, a count of no jars, or a name that the screen would have shown differently.
+- A record that's cut off in its list of jars is refused. A crash never leaves one like that, since
+  the whole list is saved at once. So starting a record needs a folder that can be written.
+- A cut-off last line stays in the record until the next verdict, and so for good in a finished one.
+- `standings` refuses an empty record, as missing its line 1.
+- If a record is moved, replaced or added to while `taste` is using it, the judging stops at the
+  next verdict with exit 2.

@@ -15,6 +15,9 @@ you if luck brought you in under it.
     tmp/jam-judge simulate --jars 36 --tables 10000   # a simulated judge, on shuffled tables
     tmp/jam-judge check --jars 8                      # the same, on every ordering of a small table
 
+Only a line feed ends a line of entries. Windows line endings work, but a file with carriage returns
+alone is read as one jam.
+
 `demo` takes `--jars` too, and `--seed N` makes it or `simulate` repeatable. Answer `a` or `b`, or
 `quit` to give up. If you mistype, you're asked again, with no need for another taste.
 
