@@ -11,14 +11,19 @@ pub fn parse(contents: [u8]) -> List<Text> {
   var names = List<Text>(), line_number = 0
   for line in (contents.strip_prefix(byte_order_mark) else contents).split('\n') {
     line_number += 1
-    name = unicode.trim(line.utf8() else fail Problem.not_utf8(line_number))
-    if shows_something(name) {
-      names.push(printf.replace_control_chars(name.replace("\t", " ")))
-    }
+    text = line.utf8() else fail Problem.not_utf8(line_number)
+    if shown_name(text) is some(name) { names.push(name) }
   }
 
   if names.is_empty() { fail Problem.no_jams }
   names
+}
+
+// Returns the name on a line as the screen shows it, or none if the line is blank.
+pub fn shown_name(line: Str) -> Text? {
+  name = unicode.trim(line)
+  if not shows_something(name) { return none }
+  printf.replace_control_chars(name.replace("\t", " "))
 }
 
 // Joined files and pasted text leave invisible characters on lines that look blank. Str.is_blank

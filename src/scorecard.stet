@@ -10,6 +10,11 @@ pub type Pair { pub readonly first: Jar, pub readonly second: Jar }
 // One tasting, as the judge saw it.
 pub data Verdict { better: Jar, worse: Jar }
 
+pub fn Pair.verdict(self, is_first_better: Bool) -> Verdict {
+  (better, worse) = if is_first_better { (@first, @second) } else { (@second, @first) }
+  Verdict { better, worse }
+}
+
 pub type Scorecard {
   pub readonly tastings: Int = 0,
   // Only proofs read these, so they take no time or memory.
