@@ -2,19 +2,23 @@
 import cli
 import io
 import random
+import system
 import ./bounds { JarCount }
 import ./entries
 import ./invented
+import ./record
 import ./report
 import ./simulation { TableCount }
+import ./standings
 import ./tasting
 
 // Ranks the jams at a village fete, with very few paired tastings.
 type Command =
-  | taste(file: cli.File)  // judge the jams in a file, which has one name on each line
-  | demo(Demo)             // judge some invented jams
-  | simulate(Simulate)     // have a simulated judge rank many shuffled tables
-  | check(Check)           // have a simulated judge rank every ordering of a small table
+  | taste(file: cli.File)        // judge the jams in a file, which has one name on each line
+  | standings(record: cli.File)  // show the places that each jar in a record could still take
+  | demo(Demo)                   // judge some invented jams
+  | simulate(Simulate)           // have a simulated judge rank many shuffled tables
+  | check(Check)                 // have a simulated judge rank every ordering of a small table
 
 data Demo {
   jars: TableSize = 6,  // how many jams to invent
@@ -40,9 +44,17 @@ Check is cli.Cli
 
 fn seed_or_random(seed: u64?) -> u64 { seed else Random.bytes(8).load_le64(0) }
 
+// This takes no lock, so it works during a judging. A line that's half written has no ending yet.
+fn show_standings(path: Path) {
+  judged = record.parse(io.read(path))
+  places = standings.of(judged.verdicts, judged.possible_ranking)
+  io.write_stdout(report.so_far(judged.names, places, judged.verdicts.size))
+}
+
 fn run(command: Command) {
   match command {
     :taste(file) => tasting.judge(entries.parse(io.read(file.path())))
+    :standings(file) => show_standings(file.path())
     :demo(options) => {
       var rng = random.new(seed_or_random(options.seed))
       tasting.judge(invented.jams(options.jars, edit rng))
@@ -68,6 +80,10 @@ fn main() -> u8 {
       entries.Problem(:no_jams) => io.report(2, "jam-judge: the file lists no jams")
       entries.Problem(:not_utf8(line)) =>
         io.report(2, "jam-judge: line {line} of the file isn't UTF-8")
+      record.Damage(damage) => io.report(
+        2,
+        "jam-judge: line {damage.line} of the record {system.unquoted_line(damage.reason)}",
+      )
       io.Error(error) => io.report(2, "jam-judge: {error}")
     }
   }

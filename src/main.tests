@@ -1,5 +1,7 @@
 // These tests run the real main on a simulated machine.
-import server/scenarios { CommandResult, becomes_true, run_command, start_command, write_file }
+import server/scenarios {
+  CommandResult, becomes_true, read_file, run_command, start_command, write_file,
+}
 
 fn with_tool(scene: fn()) {
   scenarios.run(main, autostart: false, files: [("three", "Damson\nQuince\nMarrow\n")], scene)
@@ -225,5 +227,53 @@ test "check tries every ordering" with scenarios {
 
         """,
     }
+  })
+}
+
+const four_jars = """
+  Jam judge record
+  jars: 4
+  jar 1: Damson
+  jar 2: Quince
+  jar 3: Marrow
+  jar 4: Gooseberry
+
+  """
+
+const two_tastings = "tasting 1: jar 2 beat jar 1\ntasting 2: jar 3 beat jar 4\n"
+
+test "the standings give each jar's places, and change nothing" with scenarios {
+  sheet = four_jars + two_tastings + "tasting 3: jar 2 beat jar 3\n" + each("", "tasting 4: j")
+  with_tool(() => {
+    write_file("sheet", sheet)
+    expect run_command("standings sheet") == CommandResult {
+      stdout: """
+        The standings after 3 tastings
+                 1st  jar 2  Quince
+          2nd to 3rd  jar 3  Marrow
+          2nd to 4th  jar 1  Damson
+          3rd to 4th  jar 4  Gooseberry
+
+        """,
+    }
+
+    expect read_file("sheet") == sheet
+  })
+}
+
+test "there are no standings of a record that's missing, empty or damaged" with scenarios {
+  with_tool(() => {
+    write_file("empty", "")
+    write_file("sheet", four_jars + two_tastings + "tasting 3: jar 2 beat jar 4\n")
+    for (file, message) in [
+      ("missing", "\"missing\": no such file or folder"),
+      ("empty", "line 1 of the record is missing, and should be \"Jam judge record\""),
+      ("sheet", "line 9 of the record has the wrong pair, and should have jars 2 and 3"),
+    ] {
+      expect run_command("standings {file}")
+        == CommandResult { exit_code: 2, stderr: "jam-judge: {message}\n" }
+    }
+
+    expect read_file("missing") is none
   })
 }

@@ -1,8 +1,9 @@
-// What's printed when the judging is over.
+// What's printed of a judging: its results, or its standings so far.
 import unicode
 import ./bounds { JarCount, factorial, known_worst_case, log2_up }
 import ./scorecard { Jar }
 import ./simulation { Tally }
+import ./standings { Standing }
 
 // The judge takes one from each jar of the pair.
 const spoonfuls_per_tasting = 2
@@ -18,14 +19,27 @@ pub fn results(names: [Text], ranking: [Jar], tastings: Int) -> Text {
 
   jars = JarCount(names.size)
   minimum = bounds.minimum(jars)
-  var places = List<List<Text>>()
-  for i, jar in ranking {
-    places.push(["  {ordinal(i + 1)}", "jar {Int(jar) + 1}", names[jar]])
-  }
+  var places = List<Standing>()
+  for i, jar in ranking { places.push(Standing { best: i + 1, worst: i + 1, jar }) }
 
   costs = cost_table([cost_row("You had", tastings)], minimum, bounds.worst_case(jars))
-  ranked = unicode.format_table(places, [:right, :left, :left])
+  ranked = place_table(names, places)
   "The ranking\n{ranked}\n{costs}\n{remark(tastings, minimum)}\n"
+}
+
+pub fn so_far(names: [Text], places: [Standing], tastings: Int) -> Text {
+  rows = places.sorted_by(row => (row.best, row.worst, row.jar))
+  "The standings after {tastings.with_noun("tasting")}\n{place_table(names, rows)}"
+}
+
+fn place_table(names: [Text], rows: [Standing]) -> Text {
+  cells = rows.map(Standing { best, worst, jar } => {
+    span = if best == worst { ordinal(best) } else { "{ordinal(best)} to {ordinal(worst)}" }
+    row: List<Text> = ["  {span}", "jar {Int(jar) + 1}", names[jar]]
+    row
+  })
+
+  unicode.format_table(cells, [:right, :left, :left])
 }
 
 pub fn summary(tally: Tally) -> Text {

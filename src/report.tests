@@ -62,3 +62,22 @@ test "a summary gives the spread of the tastings, and how often luck struck" {
 
     """
 }
+
+test "the standings go by best place, then worst place, then jar number" {
+  places: List<Standing> = [
+    Standing { best: 10, worst: 10, jar: 0 },
+    Standing { best: 2, worst: 11, jar: 9 },
+    Standing { best: 2, worst: 11, jar: 1 },
+    Standing { best: 2, worst: 3, jar: 10 },
+  ]
+
+  expect so_far(List.filled_by(11, i => "Jam {i + 1}"), places, 1200) == """
+    The standings after 1,200 tastings
+       2nd to 3rd  jar 11  Jam 11
+      2nd to 11th  jar 2   Jam 2
+      2nd to 11th  jar 10  Jam 10
+             10th  jar 1   Jam 1
+
+    """
+  expect so_far([], [], 1).starts_with("The standings after 1 tasting\n")
+}
