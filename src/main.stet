@@ -7,6 +7,7 @@ import ./bounds { JarCount }
 import ./entries
 import ./invented
 import ./record
+import ./record_file
 import ./report
 import ./simulation { TableCount }
 import ./standings
@@ -14,11 +15,15 @@ import ./tasting
 
 // Ranks the jams at a village fete, with very few paired tastings.
 type Command =
-  | taste(file: cli.File)        // judge the jams in a file, which has one name on each line
-  | standings(record: cli.File)  // show the places that each jar in a record could still take
-  | demo(Demo)                   // judge some invented jams
-  | simulate(Simulate)           // have a simulated judge rank many shuffled tables
-  | check(Check)                 // have a simulated judge rank every ordering of a small table
+  | taste(file: cli.File, Taste)  // judge the jams in a file, which has one name on each line
+  | standings(record: cli.File)   // show the places that each jar in a record could still take
+  | demo(Demo)                    // judge some invented jams
+  | simulate(Simulate)            // have a simulated judge rank many shuffled tables
+  | check(Check)                  // have a simulated judge rank every ordering of a small table
+
+data Taste {
+  record: cli.File?,  // keep the judging in this file, and carry on from what it has
+}
 
 data Demo {
   jars: TableSize = 6,  // how many jams to invent
@@ -38,6 +43,7 @@ data Check {
 type TableSize = Int where 1 <= it <= 0xffff_ffff  // A jar is numbered by a u32.
 
 Command is cli.Cli
+Taste is cli.Cli { record as "--record RECORD" }
 Demo is cli.Cli
 Simulate is cli.Cli
 Check is cli.Cli
@@ -53,7 +59,10 @@ fn show_standings(path: Path) {
 
 fn run(command: Command) {
   match command {
-    :taste(file) => tasting.judge(entries.parse(io.read(file.path())))
+    :taste(file, options) => {
+      names = entries.parse(io.read(file.path()))
+      tasting.judge(names, options.record.map(kept => record_file.open(kept.path(), names)))
+    }
     :standings(file) => show_standings(file.path())
     :demo(options) => {
       var rng = random.new(seed_or_random(options.seed))
@@ -73,10 +82,13 @@ fn main() -> u8 {
   command = cli.read<Command>("jam-judge") catch e { return cli.report(e) }
   run(command) catch e {
     return match e {
-      tasting.JudgeLeft(left) => io.report(
-        1,
-        "jam-judge: the judge left before tasting {left.tastings + 1}, so there's no ranking",
-      )
+      tasting.JudgeLeft(left) => {
+        advice: LogLine = if left.can_carry_on { "; run the same command to carry on" } else { "" }
+        io.report(
+          1,
+          "jam-judge: the judge left before tasting {left.tastings + 1}, so there's no ranking{advice}",
+        )
+      }
       entries.Problem(:no_jams) => io.report(2, "jam-judge: the file lists no jams")
       entries.Problem(:not_utf8(line)) =>
         io.report(2, "jam-judge: line {line} of the file isn't UTF-8")
@@ -84,6 +96,7 @@ fn main() -> u8 {
         2,
         "jam-judge: line {damage.line} of the record {system.unquoted_line(damage.reason)}",
       )
+      record_file.InUse(_) => io.report(2, "jam-judge: another judging is using the record")
       io.Error(error) => io.report(2, "jam-judge: {error}")
     }
   }

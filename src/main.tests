@@ -277,3 +277,145 @@ test "there are no standings of a record that's missing, empty or damaged" with 
     expect read_file("missing") is none
   })
 }
+
+const keeping = "taste entries --record sheet"
+
+fn welcome(jars: Int, most: Int) -> Text {
+  """
+    Welcome to the jam tent: {jars} jars, and {most} tastings at most.
+    Take a spoonful from each jar of a pair, and type a or b for the better one.
+
+    """
+}
+
+fn question(tasting: Int, most: Int, first: Str, second: Str) -> Text {
+  "\nTasting {tasting} of at most {most}\n  a) {first}\n  b) {second}\nWhich is better? "
+}
+
+fn left_before(tasting: Int) -> Text {
+  "jam-judge: the judge left before tasting {tasting}, so there's no ranking; "
+    + "run the same command to carry on\n"
+}
+
+test "a judging stops, shows its standings, carries on and gives its results again" with scenarios {
+  results = """
+
+    The ranking
+      1st  jar 5  Bramble
+      2nd  jar 2  Quince
+      3rd  jar 3  Marrow
+      4th  jar 4  Gooseberry
+      5th  jar 1  Damson
+
+                                                tastings  spoonfuls
+    You had                                            6         12
+    Information-theoretic minimum (worst case)         7         14
+    Ford-Johnson's worst case                          7         14
+
+    Lucky you! That's 2 spoonfuls under the minimum.
+
+    """
+
+  with_tool(() => {
+    write_file("entries", "Damson\nQuince\nMarrow\nGooseberry\nBramble\n")
+    expect run_command(keeping, input: "b\nx\na\na\nquit\n") == CommandResult {
+      exit_code: 1,
+      stdout: welcome(5, 7)
+        + question(1, 7, "Damson (jar 1)", "Quince (jar 2)")
+        + question(2, 7, "Marrow (jar 3)", "Gooseberry (jar 4)")
+        + "No need to taste again. Type a or b (no ties), or quit to give up.\nWhich is better? "
+        + question(3, 7, "Quince (jar 2)", "Marrow (jar 3)")
+        + question(4, 7, "Bramble (jar 5)", "Marrow (jar 3)"),
+      stderr: left_before(4),
+    }
+
+    expect run_command("standings sheet") == CommandResult {
+      stdout: """
+        The standings after 3 tastings
+          1st to 2nd  jar 2  Quince
+          1st to 5th  jar 5  Bramble
+          2nd to 4th  jar 3  Marrow
+          2nd to 5th  jar 1  Damson
+          3rd to 5th  jar 4  Gooseberry
+
+        """,
+    }
+
+    expect run_command(keeping, input: "a\na\nb\na\n") == CommandResult {
+      stdout: welcome(5, 7)
+        + "Carrying on after 3 tastings.\n"
+        + question(4, 7, "Bramble (jar 5)", "Marrow (jar 3)")
+        + question(5, 7, "Bramble (jar 5)", "Quince (jar 2)")
+        + question(6, 7, "Damson (jar 1)", "Gooseberry (jar 4)")
+        + results,
+    }
+
+    // Its input stays open, so it would wait for ever if it read any.
+    again = start_command(keeping)
+    expect again.wait_for_exit(1s) == 0
+    expect again.stdout() == welcome(5, 7) + "Carrying on after 6 tastings.\n" + results
+  })
+}
+
+const four_entries = "Damson\r\n\r\n  Quince\r\nMarrow\r\nGooseberry\r\n"
+
+test "a missing or empty record is started, and one with no verdicts isn't announced"
+    with scenarios {
+  before = each(none, some(""), some(four_jars))
+  with_tool(() => {
+    write_file("entries", four_entries)
+    if before is some(text) { write_file("sheet", text) }
+    expect run_command(keeping, input: "quit\n") == CommandResult {
+      exit_code: 1,
+      stdout: welcome(4, 5) + question(1, 5, "Damson (jar 1)", "Quince (jar 2)"),
+      stderr: left_before(1),
+    }
+
+    expect read_file("sheet") == four_jars
+  })
+}
+
+test "the next verdict replaces a line that was cut off" with scenarios {
+  cut_off = each("tasting 3: jar 3 beat jar 2", "t", "\u{0}".repeat(100))
+  with_tool(() => {
+    write_file("entries", four_entries)
+    write_file("sheet", four_jars + two_tastings + cut_off)
+    expect run_command(keeping, input: "a\n") == CommandResult {
+      exit_code: 1,
+      stdout: welcome(4, 5)
+        + "Carrying on after 2 tastings.\n"
+        + question(3, 5, "Quince (jar 2)", "Marrow (jar 3)")
+        + question(4, 5, "Damson (jar 1)", "Gooseberry (jar 4)")
+        + "\n",
+      stderr: left_before(4),
+    }
+
+    expect read_file("sheet") == four_jars + two_tastings + "tasting 3: jar 2 beat jar 3\n"
+  })
+}
+
+test "a file that's refused as a record is left as it was" with scenarios {
+  (sheet, line) = each(
+    (copy four_entries, 1),
+    (four_jars.replace("jars: 4", "jars: 3"), 2),
+    (four_jars.replace("Quince", "Plum") + two_tastings + "tasting 3", 4),
+    (copy four_jars.trim_end(), 6),
+    (four_jars + two_tastings + "tasting 3: jar 2 beat jar 4\ntasting 4", 9),
+  )
+
+  with_tool(() => {
+    write_file("entries", four_entries)
+    write_file("sheet", sheet)
+    result = run_command(keeping, input: "a\n")
+    expect result.exit_code == 2 and result.stdout == ""
+    expect result.stderr.starts_with("jam-judge: line {line} of the record ")
+    expect read_file("sheet") == sheet
+  })
+}
+
+test "entries that can't be used start no record" with scenarios {
+  with_tool(() => {
+    write_file("entries", "\n")
+    expect run_command(keeping).exit_code == 2 and read_file("sheet") is none
+  })
+}

@@ -2,19 +2,21 @@
 import io
 import ./bounds { JarCount }
 import ./merge_insertion { Ranker }
+import ./record_file { RecordFile }
 import ./report
-import ./scorecard { Jar, Pair }
+import ./scorecard { Jar }
 
 // The judge quit, or the input ended, with the ranking unfinished.
-pub data JudgeLeft { tastings: Int }
+pub data JudgeLeft { tastings: Int, can_carry_on: Bool }
 
 type Answer = first | second | quit
 
 // This is far longer than any answer. A longer line is just one more mistyped answer.
 const max_answer_bytes = 1024
 
-// Offers the jams in pairs until they're ranked, and then prints the results.
-pub fn judge(names: [Text]) {
+// Offers the jams in pairs until they're ranked, and then prints the results. If there's a record,
+// this carries on from its verdicts, and adds each new one to it.
+pub fn judge(names: [Text], take kept: RecordFile? = none) {
   // The report is given the ranker's own ranking and count.
   claim before report.results(listed, ranking, count) {
     listed == names
@@ -33,26 +35,38 @@ pub fn judge(names: [Text]) {
 
     """)
 
+  var sheet = kept
+  earlier = if sheet is some(file) { copy file.verdicts } else { [] }
+  if not earlier.is_empty() {
+    io.write_stdout("Carrying on after {earlier.size.with_noun("tasting")}.\n")
+  }
+
   var ranker = Ranker.new(jars), tastings = 0
-  ranker.rank(Pair { first, second } => {
-    // The ranker only hears of an a or a b, and is told the right one.
-    claim if succeeds and result { last ask returned :first }
-    claim if succeeds and not result { last ask returned :second }
+  ranker.rank(pair => {
+    // Past the record's verdicts, the ranker only hears of an a or a b, and is told the right one.
+    claim if old tastings >= earlier.size and succeeds and result { last ask returned :first }
+    claim if old tastings >= earlier.size and succeeds and not result { last ask returned :second }
 
     // No answer is thrown away, and only quitting counts as leaving.
     claim ask.calls.size <= 1
     claim (fails JudgeLeft) == (ask returned :quit)
 
+    if earlier.get(tastings) is some(verdict) {
+      tastings += 1
+      return verdict.better == pair.first
+    }
+
     io.write_stdout("""
 
       Tasting {tastings + 1} of at most {most}
-        a) {label(names, first)}
-        b) {label(names, second)}
+        a) {label(names, pair.first)}
+        b) {label(names, pair.second)}
 
       """)
 
     answer = ask()
-    if answer == :quit { fail JudgeLeft { tastings } }
+    if answer == :quit { fail JudgeLeft { tastings, can_carry_on: sheet is not none } }
+    if edit sheet is some(file) { file.add(pair.verdict(answer == :first)) }
     tastings += 1
     answer == :first
   })
@@ -89,7 +103,7 @@ fn ask() -> Answer {
   }
 }
 
-// A lone q doesn't quit, because it's next to a on the keyboard and quitting loses every tasting.
+// A lone q doesn't quit, because it's next to a on the keyboard and quitting ends the sitting.
 fn parse_answer(line: [u8]) -> Answer? {
   spec typed = line.trim()
   claim (result == :first) == (typed == "a" or typed == "A")

@@ -1,0 +1,53 @@
+// A record on the disk, which one judging at a time may add to.
+import io
+import ./record
+import ./scorecard { Verdict }
+
+// Another judging has the record.
+pub data InUse {}
+
+pub type RecordFile {
+  // Those of every sitting so far.
+  pub readonly verdicts: List<Verdict>,
+  // This holds a lock, which ends with the program, however that ends.
+  log: io.Appender,
+  // Where the last whole line ends.
+  end: Size,
+}
+
+// Opens the record of these jars, and starts it if it's missing or empty.
+pub fn open(path: Path, names: [Text]) -> RecordFile {
+  var log = lock(path)
+  if log.size == 0 {
+    // Part of a heading would be refused for good, so it's saved whole. That makes a new file,
+    // which needs its own lock. The old lock keeps other runs from saving over it meanwhile.
+    io.save(path, record.heading(names))
+    log = lock(path)
+  }
+
+  found = record.parse(log.file.read_all(), names)
+
+  // The last sitting may have been killed between writing a verdict and syncing it.
+  log.sync()
+  RecordFile { verdicts: found.verdicts, log, end: found.size }
+}
+
+fn lock(path: Path) -> io.Appender {
+  io.open_appender(path, wait: 0s) catch io.Error { reason: :busy, .. } { fail InUse {} }
+}
+
+// Adds the next tasting's verdict, in place of any line that was cut off. Once this returns, it's
+// safely on the disk.
+pub fn RecordFile.add(edit self, verdict: Verdict) {
+  @log.cut_to(@end)
+
+  // A power cut can keep the end of a write and lose its start. So the ending, which makes the line
+  // count, waits until the rest is safe.
+  @log.add(record.verdict_line(@verdicts.size + 1, verdict))
+  @log.sync()
+  @log.add("\n")
+  @log.sync()
+
+  @end = @log.size
+  @verdicts.push(verdict)
+}
