@@ -1,6 +1,7 @@
 // These tests run the real main on a simulated machine.
 import server/scenarios {
-  CommandResult, becomes_true, read_file, run_command, start_command, write_file,
+  CommandResult, DiskFault, becomes_true, power_loss, read_file, read_file_bytes, run_command,
+  set_disk_fault, start_command, write_file,
 }
 
 fn with_tool(scene: fn()) {
@@ -417,5 +418,147 @@ test "entries that can't be used start no record" with scenarios {
   with_tool(() => {
     write_file("entries", "\n")
     expect run_command(keeping).exit_code == 2 and read_file("sheet") is none
+  })
+}
+
+// Returns each question on the screen, without the last prompt's line ending.
+fn questions_on(screen: Str) -> List<Text> {
+  screen.split_text("\nTasting ").list()[1..].map(rest => copy rest.cut_text("Which is").0)
+}
+
+fn results_on(screen: Str) -> Text { copy (screen.cut_text("The ranking\n").1 else "") }
+
+type Stop = go_on | quit | kill | power_cut
+
+test "however often the judge stops, it's the same as one sitting" (
+  jars: TentSize,
+  turns: List<(Bool, Stop)>,
+) with scenarios {
+  plan = turns + List.filled(bounds.worst_case(JarCount(jars)), (true, Stop.go_on))
+  answers = plan.map(((is_a, _)) => if is_a { "a\n" } else { "b\n" })
+  with_tool(() => {
+    write_file("entries", List.filled_by(jars, i => "Jam {i % 3}\n").join(""))
+    whole = run_command("taste entries", input: answers.join("")).stdout
+    questions = questions_on(whole)
+
+    var tent = start_command(keeping), first = 0
+    for i in 0..questions.size {
+      expect becomes_true(1s, () => questions_on(tent.stdout()) == questions[first..i + 1])
+      if plan[i].1 != :go_on {
+        match plan[i].1 {
+          :kill => tent.signal(:kill)
+          :power_cut => power_loss()
+          else => tent.type_text("quit\n")
+        }
+
+        expect tent.wait_for_exit(1s) is not none
+        (tent, first) = (start_command(keeping), i)
+      }
+
+      tent.type_text(answers[i])
+    }
+
+    expect tent.wait_for_exit(1s) == 0
+    expect questions_on(tent.stdout()) == questions[first..]
+    expect results_on(tent.stdout()) == results_on(whole)
+  })
+}
+
+const five_answers: List<Text> = ["b\n", "a\n", "a\n", "a\n", "b\n"]
+
+test "whatever fails, no verdict is lost once the screen has moved on" with scenarios {
+  // The cut-off line has the other answer, and mustn't get mixed with its replacement.
+  (sheet, answered) = each(
+    (none, 0),
+    (some(""), 0),
+    (some(four_jars + two_tastings + "tasting 3: jar 3 beat jar 2"), 2),
+  )
+
+  with_tool(() => {
+    write_file("entries", four_entries)
+    whole = run_command("taste entries --record whole", input: five_answers.join("")).stdout
+    if sheet is some(text) { write_file("sheet", text) }
+
+    screen = simulate(() => run_command(keeping, input: five_answers[answered..].join("")).stdout)
+    shown = answered + questions_on(screen).size + Int(screen.contains("The ranking"))
+
+    // What the next sitting takes as answered has to last too.
+    glance = run_command(keeping).stdout
+    power_loss()
+    expect run_command(keeping).stdout == glance
+
+    kept = (read_file_bytes("sheet") else []).count(byte => byte == '\n') - four_jars.count("\n")
+    expect max(shown - 1, answered) <= kept <= shown
+
+    rest = run_command(keeping, input: five_answers[kept..].join(""))
+    expect rest.exit_code == 0 and questions_on(rest.stdout) == questions_on(whole)[kept..]
+    expect results_on(rest.stdout) == results_on(whole)
+    expect read_file("sheet") == read_file("whole")
+  })
+}
+
+test "a record that can't be started stops the judging before the welcome" with scenarios {
+  fault = each(DiskFault.full, DiskFault.error)
+  with_tool(() => {
+    write_file("entries", four_entries)
+    set_disk_fault(fault)
+    result = run_command(keeping, input: "a\n")
+    expect result.exit_code == 2 and result.stdout == ""
+
+    set_disk_fault(:ok)
+    expect run_command(keeping).stderr == left_before(1)
+  })
+}
+
+test "a verdict that can't be kept stops the judging there" with scenarios {
+  fault = each(DiskFault.full, DiskFault.error, DiskFault.error_after(1))
+  with_tool(() => {
+    write_file("entries", four_entries)
+    tent = start_command(keeping)
+    expect becomes_true(1s, () => questions_on(tent.stdout()).size == 1)
+    screen = tent.stdout()
+    set_disk_fault(fault)
+    tent.type_text("a\na\n")
+    expect tent.wait_for_exit(1s) == 2 and tent.stdout() == screen
+
+    set_disk_fault(:ok)
+    expect run_command(keeping).stderr == left_before(1)
+  })
+}
+
+const in_use = "jam-judge: another judging is using the record\n"
+
+test "a record in use refuses another judging, but shows its standings" with scenarios {
+  is_new = each(true, false)
+  with_tool(() => {
+    write_file("entries", four_entries)
+    if not is_new { write_file("sheet", four_jars) }
+    tent = start_command(keeping)
+    tent.type_text("b\na\n")
+    expect becomes_true(1s, () => questions_on(tent.stdout()).size == 3)
+
+    other = start_command(keeping, piped_input: "a\n")
+    expect other.wait_for_exit(10ms) == 2 and other.stdout() == "" and other.stderr() == in_use
+    expect run_command("standings sheet").stdout.starts_with("The standings after 2 tastings\n")
+    expect read_file("sheet") == four_jars + two_tastings
+
+    tent.signal(:kill)
+    expect run_command(keeping, input: "a\n").stderr == left_before(4)
+  })
+}
+
+test "of judges who start a record at the same time, just one gets it" with scenarios {
+  with_tool(() => {
+    write_file("entries", four_entries)
+    simulate(only: [], () => {
+      tents = List.filled_by(3, _ => start_command(keeping))
+      for tent in tents { tent.type_text("b\na\n") }
+      expect becomes_true(1m, () => tents.count(tent => tent.stderr() == in_use) == 2)
+
+      for tent in tents { tent.close_input() }
+      expect tents.map(tent => tent.wait_for_exit(1m) else -1).sorted() == [1, 2, 2]
+    })
+
+    expect read_file("sheet") == four_jars + two_tastings
   })
 }
