@@ -52,6 +52,8 @@ fn seed_or_random(seed: u64?) -> u64 { seed else Random.bytes(8).load_le64(0) }
 
 // This takes no lock, so it works during a judging. A line that's half written has no ending yet.
 fn show_standings(path: Path) {
+  claim never uses files except [files.read]
+
   judged = record.parse(io.read(path))
   places = standings.of(judged.verdicts, judged.possible_ranking)
   io.write_stdout(report.so_far(judged.names, places, judged.verdicts.size))

@@ -17,6 +17,14 @@ pub type RecordFile {
 
 // Opens the record of these jars, and starts it if it's missing or empty.
 pub fn open(path: Path, names: [Text]) -> RecordFile {
+  // Opening changes no file but an empty one, so a file that's refused is left as it was.
+  claim never uses files except [files.read, lock, io.save, io.Appender.sync]
+  claim before io.save(_, _) {
+    any lock(_) returned locked { locked.size == 0 }
+  }
+
+  claim before io.Appender.sync(_) { record.parse returned _ }
+
   var log = lock(path)
   if log.size == 0 {
     // Part of a heading would be refused for good, so it's saved whole. That makes a new file,
@@ -39,6 +47,16 @@ fn lock(path: Path) -> io.Appender {
 // Adds the next tasting's verdict, in place of any line that was cut off. Once this returns, it's
 // safely on the disk.
 pub fn RecordFile.add(edit self, verdict: Verdict) {
+  claim before io.Appender.cut_to(_, size) { size == old @end }
+  claim if succeeds { @end == @log.size and @log.synced_size == @log.size }
+  claim if succeeds {
+    line = record.verdict_line(@verdicts.size, verdict).bytes + ['\n']
+    @verdicts == old @verdicts + [verdict]
+      and @end == old @end + line.size
+      and @log.added.size >= line.size
+      and @log.added[@log.added.size - line.size..] == line
+  }
+
   @log.cut_to(@end)
 
   // A power cut can keep the end of a write and lose its start. So the ending, which makes the line

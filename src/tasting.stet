@@ -51,6 +51,28 @@ pub fn judge(names: [Text], take kept: RecordFile? = none) {
     claim ask.calls.size <= 1
     claim (fails JudgeLeft) == (ask returned :quit)
 
+    // A tasting that's in the record gets its old verdict, and isn't shown or asked again.
+    claim tastings == old tastings + Int(succeeds)
+    claim if earlier.get(old tastings) is some(verdict) {
+      succeeds and result == (verdict.better == pair.first) and io.write_stdout never called
+    }
+
+    // A new verdict goes in the record once, as it was answered, before anything more is shown.
+    claim (sheet is none) == (old sheet is none)
+    claim if succeeds and old tastings >= earlier.size and sheet is not none {
+      RecordFile.add returned _
+    }
+
+    claim RecordFile.add.calls.size <= 1
+    claim before RecordFile.add(_, verdict) {
+      (last ask returned :first and verdict.better == pair.first and verdict.worse == pair.second)
+        or (last ask returned :second
+          and verdict.better == pair.second
+          and verdict.worse == pair.first)
+    }
+
+    claim before io.write_stdout(_) { not ask returned _ }
+
     if earlier.get(tastings) is some(verdict) {
       tastings += 1
       return verdict.better == pair.first
