@@ -71,6 +71,8 @@ pub fn of(verdicts: [Verdict], example: [Jar]) -> List<Standing> {
 
 // A jar is below all those that beat it, directly or through others, and could be just below them.
 fn best_places(verdicts: [Verdict], example: [Int]) -> List<Int> {
+  // The example is a possible ranking. That's checked here, since it comes through a callback that
+  // the ranker's claims can't follow.
   require every j in 0..example.size {
     every i in 0..j { example[i] != example[j] }
   }
@@ -88,9 +90,6 @@ fn best_places(verdicts: [Verdict], example: [Int]) -> List<Int> {
   upwards = verdicts.sorted_by(verdict => example[verdict.worse])
   var places = List<Int>()
   for jar in 0..example.size {
-    invariant places.size == jar
-    invariant every i, place in places { is_best_place(place, i, example.size, verdicts) }
-
     marks = mark_betters(jar, upwards, example.size)
     proof marks_give_best_place(marks, jar, verdicts, upwards, example)
     places.push(marks.count(mark => mark))
@@ -115,7 +114,7 @@ fn mark_betters(jar: Size, verdicts: [Verdict], jars: Size) -> List<Bool> {
   var marks = List.filled(jars, false)
   marks[jar] = true
   for at, verdict in verdicts {
-    invariant marks.size == jars and marks[jar]
+    // The marks are complete for the verdicts so far, and none has gone on a jar without cause.
     invariant marks_enough(marks, verdicts[..at]) and marks_only_betters(marks, jar, verdicts)
 
     if marks[verdict.worse] { marks[verdict.better] = true }

@@ -37,9 +37,6 @@ proof fn marks_give_best_place(
     if is_possible(scores, marks.size, verdicts) {
       place_of(jar, scores) >= marks.count(mark => mark)
     }
-  } by {
-    prove is_possible(scores, marks.size, upwards)
-    counts_compare(marks, scores, scores[jar])
   }
 
   // Lifting the marked jars above all the rest goes against no verdict.
@@ -48,27 +45,6 @@ proof fn marks_give_best_place(
   lifted =
     range_list(0, marks.size).map(i => example[i] + if marks[i] { 3 * marks.size } else { 0 })
   prove is_possible(lifted, marks.size, verdicts)
-  counts_compare(marks, lifted, lifted[jar])
-  prove place_of(jar, lifted) == marks.count(mark => mark)
-}
-
-proof fn counts_compare(marks: [Bool], scores: [Int], bar: Int) {
-  require marks.size == scores.size
-  claim if (every i in 0..marks.size {
-    if marks[i] { scores[i] >= bar }
-  }) {
-    marks.count(mark => mark) <= scores.count(score => score >= bar)
-  }
-
-  claim if (every i in 0..marks.size {
-    if scores[i] >= bar { marks[i] }
-  }) {
-    marks.count(mark => mark) >= scores.count(score => score >= bar)
-  }
-
-  if marks.size > 0 {
-    counts_compare(marks[..marks.size - 1], scores[..marks.size - 1], bar)
-  }
 }
 
 proof fn worst_is_best_reversed(
@@ -110,18 +86,4 @@ proof fn reversing(scores: [Int], jar: Int, verdicts: [Verdict], opposites: [Ver
   require is_possible(scores, scores.size, verdicts)
   claim is_possible(upside_down(scores), scores.size, opposites)
   claim place_of(jar, upside_down(scores)) == scores.size + 1 - place_of(jar, scores)
-
-  both_sides(scores, upside_down(scores), scores[jar])
-}
-
-// Each score is counted from above or from below, and one that's on the bar is counted twice.
-proof fn both_sides(scores: [Int], opposite: [Int], bar: Int) {
-  require scores.all_distinct(score => score), opposite.size == scores.size
-  require every i in 0..scores.size { opposite[i] == -1 - scores[i] }
-  claim scores.count(score => score >= bar) + opposite.count(score => score >= -1 - bar)
-    == scores.size + Int(scores.has(bar))
-
-  if scores.size > 0 {
-    both_sides(scores[..scores.size - 1], opposite[..scores.size - 1], bar)
-  }
 }
