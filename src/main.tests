@@ -1,7 +1,7 @@
 // These tests run the real main on a simulated machine.
 import server/scenarios {
-  CommandResult, DiskFault, becomes_true, power_loss, read_file, read_file_bytes, run_command,
-  set_disk_fault, start_command, write_file,
+  CommandResult, DiskFault, becomes_true, power_loss, read_file, read_file_bytes, remove_file,
+  run_command, set_disk_fault, start_command, write_file,
 }
 
 fn with_tool(scene: fn()) {
@@ -560,5 +560,18 @@ test "of judges who start a record at the same time, just one gets it" with scen
     })
 
     expect read_file("sheet") == four_jars + two_tastings
+  })
+}
+
+test "a record that's changed during a judging stops it at the next verdict" with scenarios {
+  is_removed = each(true, false)
+  with_tool(() => {
+    write_file("entries", four_entries)
+    tent = start_command(keeping)
+    expect becomes_true(1s, () => questions_on(tent.stdout()).size == 1)
+    screen = tent.stdout()
+    if is_removed { remove_file("sheet") } else { write_file("sheet", four_jars + two_tastings) }
+    tent.type_text("a\n")
+    expect tent.wait_for_exit(1s) == 2 and tent.stdout() == screen
   })
 }

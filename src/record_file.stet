@@ -18,7 +18,7 @@ pub type RecordFile {
 // Opens the record of these jars, and starts it if it's missing or empty.
 pub fn open(path: Path, names: [Text]) -> RecordFile {
   // Opening changes no file but an empty one, so a file that's refused is left as it was.
-  claim never uses files except [files.read, lock, io.save, io.Appender.sync]
+  claim never uses files except [files.read, io.open_appender, io.save, io.Appender.sync]
   claim before io.save(_, _) {
     any lock(_) returned locked { locked.size == 0 }
   }
