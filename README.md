@@ -12,6 +12,8 @@ you if luck brought you in under it.
     tmp/jam-judge demo                                # judge six invented jams
     printf 'Damson\nQuince\nMarrow\n' > tmp/entries
     tmp/jam-judge taste tmp/entries                   # judge your own, one name on each line
+    tmp/jam-judge taste tmp/entries --record tmp/log  # the same, but you can stop and carry on
+    tmp/jam-judge standings tmp/log                   # the places that each jar could still take
     tmp/jam-judge simulate --jars 36 --tables 10000   # a simulated judge, on shuffled tables
     tmp/jam-judge check --jars 8                      # the same, on every ordering of a small table
 
@@ -41,8 +43,35 @@ alone is read as one jam.
 The minimum is log2(n!) tastings, rounded up. No method can promise fewer for every ordering of n
 jars, though a lucky ordering may take fewer.
 
-It exits with 1 if the judge leaves early, and with 2 for a bad option, an unusable file, or input
-or output that fails. If a table is too large for memory, it exits with 102 or the system kills it.
+It exits with 1 if the judge leaves early, and with 2 for a bad option, an unusable file, a record
+that's in use, or input or output that fails. If a table is too large for memory, it exits with 102
+or the system kills it.
+
+## Keeping a record
+
+With `--record RECORD`, each verdict is safely on disk before anything more is shown. After quitting
+or a crash, run the same command to carry on from the first unanswered pair. A finished record gives
+its results again. A missing or empty one is started afresh, and only one `taste` can use it at once.
+
+    Jam judge record
+    jars: 3
+    jar 1: Damson
+    jar 2: Quince
+    jar 3: Marrow
+    tasting 1: jar 2 beat jar 1
+
+`standings RECORD` gives each jar's best and worst place among all the rankings that agree with the
+verdicts, so a prize can be announced as soon as it's settled. It changes nothing, and works while
+the judging goes on.
+
+    The standings after 1 tasting
+      1st to 2nd  jar 2  Quince
+      1st to 3rd  jar 3  Marrow
+      2nd to 3rd  jar 1  Damson
+
+After the list of jars, a last line with no ending was cut off by a crash, and doesn't count. Both
+commands refuse any other damage, and `taste` refuses a record of other entries. They name the first
+line that's wrong or missing, say why, and leave the file as it was.
 
 ## Speed
 
@@ -50,6 +79,9 @@ On one core, the simulated judge ranks about 500,000 tables of 36 jars a second.
 a second for 10 jars, and two minutes for 12. Placing a jar shifts those above it, so a huge table
 takes quadratic time: 0.4 seconds for 100,000 jars, and 40 for a million. Memory grows with the
 table. For a million jars, a demo takes 100 MB, and `simulate`, which remembers each pair, 170 MB.
+
+The standings take quadratic time too: 0.02 seconds for a thousand jars, and 2 for ten thousand.
+Keeping a record costs two syncs of the disk for each verdict.
 
 ## What's proved, and what isn't
 
@@ -75,9 +107,17 @@ tested that the ranker hands the judge on unchanged, and that only `offer` calls
   the tastings are under the minimum, and each row of whole tastings has twice as many spoonfuls.
   It's given the ranker's own ranking and count. Laying it out, and the number in the remark, are
   only tested.
-- The ranker only gets a verdict from a line that says `a` or `b`, and is told the right one. No
-  such answer is thrown away, and the judge is only taken to have left at `quit` or the end of the
-  input. Which jar is shown as `a` is only tested.
+- Past a record's verdicts, the ranker only gets one from a line that says `a` or `b`, and is told
+  the right one. No such answer is thrown away, and the judge is only taken to have left at `quit`
+  or the end of the input. Which jar is shown as `a` is only tested.
+- A tasting whose verdict was read from the record gets that verdict, and isn't shown or asked. A
+  new verdict's line is written and synced, once and as it was answered, before anything more is
+  shown. The line's wording, reading it back, and surviving a crash are only tested.
+- Opening a record only saves over a file that was empty when it was locked, and `standings` only
+  reads files. Which records are refused, and keeping a second `taste` out, are only tested.
+- No ranking that agrees with the verdicts puts a jar above its best place or below its worst, and
+  there's one that puts it at each of those two. That it could take every place between, that a
+  finished record's standings are its ranking, and handing the places to the screen are only tested.
 - A simulation's tally starts with the true bounds, and counts a table as lucky just when it's under
   its minimum. Its check of a ranking passes only the judge's own order, and every pair that's
   offered is handed to the judge's memory. That memory, the tally's other figures and printing them
@@ -90,14 +130,23 @@ tested that the ranker hands the judge on unchanged, and that only `offer` calls
   total tastings also equal Knuth's, and for a judge who answers by whim. On shuffled tables of up
   to 1,368 jars, each question is compared with that of a separate, plain version.
 - The same rules on the screen, for generated mixes of answers and typos, with up to 14 jars.
+- A judging with any mix of quits, kills and power cuts between tastings, against one sitting. A
+  kill, a power cut or a failing disk during a small judging's file operations. Judges who start on
+  the same record at once. A real kill and a real lock, with a thousand jars.
+- The standings against a list of every ranking, at each point of every judging of up to 5 jars, and
+  for generated verdicts on 7.
+- Each kind of damage to a record, and records with a byte changed at random.
 - Both bounds match the published tables, and `check` meets each ordering once (up to 6 jars).
 - The simulated judge's memory of its pairs agrees with a plain set.
 - Reading the entries, the invented jams, the prompts, the reports and the exit codes.
 
 **Checked at run time:** `simulate` and `check` panic if a ranking is wrong, a pair is offered twice
-or a table goes over the worst case. Outside the ranker, indexes and arithmetic that aren't proved
+or a table goes over the worst case. The standings start from one ranking that agrees with the
+verdicts, and panic if it doesn't. Outside the ranker, indexes and arithmetic that aren't proved
 safe are guarded.
 
 The algorithm is in src/merge_insertion.stet and src/search.stet, and the bounds are in
 src/bounds.stet. The rules are the claims on `Ranker.rank` and in src/scorecard.stet, and the lemmas
-behind them are in src/proofs/. `stet prove --list-claims` lists every claim.
+behind them are in src/proofs/. A record's text is in src/record.stet, its file is in
+src/record_file.stet, and the standings are in src/standings.stet. `stet prove --list-claims` lists
+every claim.
