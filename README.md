@@ -51,7 +51,7 @@ or the system kills it.
 
 With `--record RECORD`, each verdict is safely on disk before anything more is shown. After quitting
 or a crash, run the same command to carry on from the first unanswered pair. A finished record gives
-its results again. A missing or empty one is started afresh, and only one `taste` can use it at once.
+its results again. A missing or empty one is started afresh, and one `taste` at a time can use it.
 
     Jam judge record
     jars: 3
