@@ -1,9 +1,9 @@
 # Notes
 
 ## Open questions
-- **Should `taste` give the results of a finished record that's read-only?** Here it doesn't. It
-  opens every record for writing before the welcome, so that no tasting is wasted on one that can't
-  be kept, and exits with 2 if it can't. `standings` still shows that record's ranking.
+- **Should a lone `q` pick Quince?** Here it does, like the start of any other name, since only `a`,
+  `b` and `quit` are set apart. But `q` is next to `a` on the keyboard and looks like a short `quit`,
+  and a verdict can't be taken back. Asking for two letters of a name would stop such slips.
 
 ## Rules that must always hold
 1. If my answers are consistent, the ranking is the one that an ordinary sort would give.
@@ -11,7 +11,8 @@
 3. I'm never offered the same pair twice. A pair that I left unanswered is still the same tasting
    when I carry on, and counts once.
 4. I never taste more pairs than Ford-Johnson's known worst case.
-5. A mistyped answer never counts as a verdict, and never costs me a spoonful.
+5. A mistyped answer never counts as a verdict, and never costs me a spoonful. It's mistyped if
+   it isn't `a`, `b` or `quit`, and doesn't fit just one of the two jars on offer.
 6. The spoonfuls and the minimum that I'm shown are exact, and I'm called lucky just when I came in
    under the minimum.
 7. With a record, however often I stop, even by a crash, no verdict is lost once the screen has
@@ -20,6 +21,9 @@
 8. The standings give each jar exactly the places that the verdicts leave possible, and a finished
    record's standings are its ranking.
 9. A file that's refused as a record is left exactly as it was.
+10. An answer by name or number has just the same effect as that jar's letter: the same next
+    question, the same line in the record and the same results.
+11. An answer that fits both jars never picks one of them.
 
 ## Other rules
 - A tasting is two spoonfuls, one from each jar.
@@ -28,10 +32,13 @@
   only spaces and invisible characters. Two jars may share a name.
 - A file of entries has to be UTF-8 and list at least one jam. Space around a name is dropped, a tab
   shows as a space, and any other control character or direction mark as U+FFFD.
-- An answer may be in either case, with spaces around it. A line of over 1,024 bytes, counting its
-  ending, is mistyped.
+- Answers and names are compared as they look. Invisible characters don't count, a no-break space is
+  a space, and an accented letter is the same whether it's one character or two.
+- Capitals follow Unicode's default rules, so `STRASSE` fits Straße, but `incir` doesn't fit İncir.
+- A line of over 1,024 bytes, counting its ending, is mistyped. If a name on offer has over 256
+  bytes, the limit is four times its size, so that it can be typed whole.
 - There are no ties, and an answer can't be taken back, since that would offer its pair again.
-- A lone `q` is a mistyped answer and doesn't quit, because it's next to `a` on the keyboard.
+- A lone `q` never quits, because it's next to `a` on the keyboard.
 - The end of the input is the same as `quit`. There's no ranking, and without a record nothing is
   saved.
 - An inconsistent judge is never caught out, because no question's answer follows from earlier ones.
@@ -44,3 +51,5 @@
 - `standings` refuses an empty record, as missing its line 1.
 - If a record is moved, replaced or added to while `taste` is using it, the judging stops at the
   next verdict with exit 2.
+- `taste` needs a record that it can write, even a finished one. `standings` serves for one that's
+  read-only.
