@@ -42,7 +42,7 @@ test "a whole judging" with scenarios {
 }
 
 test "a mistyped answer changes nothing, and isn't a tasting" with scenarios {
-  typo = each("", " ", "q", "ab", "a b", "1", "both", "\u{e1}", "a".repeat(5000))
+  typo = each("", " ", "q", "ab", "a b", "4", "01", "both", "\u{e1}", "a".repeat(5000))
   with_tool(() => {
     clean = run_command("taste three", input: "a\na\nb\n")
     messy = run_command("taste three", input: "{typo}\n A \r\na\n{typo}\n{typo}\nB")
@@ -574,4 +574,24 @@ test "a record that's changed during a judging stops it at the next verdict" wit
     tent.type_text("a\n")
     expect tent.wait_for_exit(1s) == 2 and tent.stdout() == screen
   })
+}
+
+const asked_again =
+  "No need to taste again. Type a or b (no ties), or quit to give up.\nWhich is better? "
+
+// Checks that the typed lines do just what the letters do, on the screen and in the record. Each ?
+// among the letters stands for a line that's asked again.
+fn expect_same_as_letters(entries: Str, typed: Str, letters: Str) {
+  with_tool(() => {
+    write_file("entries", entries)
+    lines = letters.words().map(word => "{word}\n").join("")
+    by_letter = run_command("taste entries --record lettered", input: lines)
+    expect by_letter.stdout.count(asked_again) == letters.count("?")
+    expect run_command(keeping, input: typed) == by_letter
+    expect read_file("sheet") == read_file("lettered")
+  })
+}
+
+test "a jar's number does what its letter does" with scenarios {
+  expect_same_as_letters("Damson\nQuince\nMarrow\n", "2\n 3 \n2\n", "b a b")
 }

@@ -11,6 +11,9 @@ pub data JudgeLeft { tastings: Int, can_carry_on: Bool }
 
 type Answer = first | second | quit
 
+// A jar on offer, as the screen shows it.
+type Entry { number: Int, name: Str }
+
 // This is far longer than any answer. A longer line is just one more mistyped answer.
 const max_answer_bytes = 1024
 
@@ -43,9 +46,18 @@ pub fn judge(names: [Text], take kept: RecordFile? = none) {
 
   var ranker = Ranker.new(jars), tastings = 0
   ranker.rank(pair => {
-    // Past the record's verdicts, the ranker only hears of an a or a b, and is told the right one.
+    // Past the record's verdicts, the ranker only hears of a jar that was picked, and the right
+    // one.
     claim if old tastings >= earlier.size and succeeds and result { last ask returned :first }
     claim if old tastings >= earlier.size and succeeds and not result { last ask returned :second }
+
+    // An answer is matched against this pair's own numbers and names, in the same order.
+    claim before ask(a, b) {
+      a.number == Int(pair.first) + 1
+        and a.name == names[pair.first]
+        and b.number == Int(pair.second) + 1
+        and b.name == names[pair.second]
+    }
 
     // No answer is thrown away, and only quitting counts as leaving.
     claim ask.calls.size <= 1
@@ -78,15 +90,16 @@ pub fn judge(names: [Text], take kept: RecordFile? = none) {
       return verdict.better == pair.first
     }
 
+    (first, second) = (entry(names, pair.first), entry(names, pair.second))
     io.write_stdout("""
 
       Tasting {tastings + 1} of at most {most}
-        a) {label(names, pair.first)}
-        b) {label(names, pair.second)}
+        a) {first.label()}
+        b) {second.label()}
 
       """)
 
-    answer = ask()
+    answer = ask(first, second)
     if answer == :quit { fail JudgeLeft { tastings, can_carry_on: sheet is not none } }
     if edit sheet is some(file) { file.add(pair.verdict(answer == :first)) }
     tastings += 1
@@ -96,20 +109,22 @@ pub fn judge(names: [Text], take kept: RecordFile? = none) {
   io.write_stdout("\n" + report.results(names, ranker.ranking, ranker.card.tastings))
 }
 
-fn label(names: [Text], jar: Jar) -> Text { "{names[jar]} (jar {Int(jar) + 1})" }
+fn entry(names: [Text], jar: Jar) -> Entry { Entry { number: Int(jar) + 1, name: names[jar] } }
+
+fn Entry.label(self) -> Text { "{@name} (jar {@number})" }
 
 // Asks until there's an answer. The end of the input counts as quitting.
-fn ask() -> Answer {
+fn ask(first: Entry, second: Entry) -> Answer {
   // The answer is what the latest line says, so a mistyped line is neither a verdict nor a quit.
   claim if succeeds {
-    (last io.read_stdin_line returned some(line) and parse_answer(line) == result)
+    (last io.read_stdin_line returned some(line) and parse_answer(line, first, second) == result)
       or (last io.read_stdin_line returned none and result == :quit)
   }
 
   // And every line before that one was mistyped.
   claim before io.read_stdin_line(_) {
     every io.read_stdin_line(_) returned earlier {
-      earlier is some(line) and parse_answer(line) is none
+      earlier is some(line) and parse_answer(line, first, second) is none
     }
   }
 
@@ -120,13 +135,27 @@ fn ask() -> Answer {
     }
 
     if line is none { io.write_stdout("\n") }
-    if parse_answer(line else return :quit) is some(answer) { return answer }
+    if parse_answer(line else return :quit, first, second) is some(answer) { return answer }
     io.write_stdout("No need to taste again. Type a or b (no ties), or quit to give up.\n")
   }
 }
 
+// Returns none for a mistyped answer, which includes one that fits both jars.
+fn parse_answer(line: [u8], first: Entry, second: Entry) -> Answer? {
+  if parse_keyword(line) is some(answer) { return answer }
+
+  typed = (try line.utf8()).trim()
+  match (first.fits(typed), second.fits(typed)) {
+    (true, false) => :first
+    (false, true) => :second
+    else => none
+  }
+}
+
+fn Entry.fits(self, typed: Str) -> Bool { typed == "{@number}" }
+
 // A lone q doesn't quit, because it's next to a on the keyboard and quitting ends the sitting.
-fn parse_answer(line: [u8]) -> Answer? {
+fn parse_keyword(line: [u8]) -> Answer? {
   spec typed = line.trim()
   claim (result == :first) == (typed == "a" or typed == "A")
   claim (result == :second) == (typed == "b" or typed == "B")
