@@ -42,7 +42,7 @@ test "a whole judging" with scenarios {
 }
 
 test "a mistyped answer changes nothing, and isn't a tasting" with scenarios {
-  typo = each("", " ", "q", "ab", "a b", "4", "01", "both", "\u{e1}", "a".repeat(5000))
+  typo = each("", " ", "qq", "ab", "a b", "4", "01", "both", "\u{e1}", "a".repeat(5000))
   with_tool(() => {
     clean = run_command("taste three", input: "a\na\nb\n")
     messy = run_command("taste three", input: "{typo}\n A \r\na\n{typo}\n{typo}\nB")
@@ -594,4 +594,69 @@ fn expect_same_as_letters(entries: Str, typed: Str, letters: Str) {
 
 test "a jar's number does what its letter does" with scenarios {
   expect_same_as_letters("Damson\nQuince\nMarrow\n", "2\n 3 \n2\n", "b a b")
+}
+
+test "a name or its start does what its letter does" with scenarios {
+  expect_same_as_letters(
+    "Damson\nVictoria Plum\nMarrow\nGooseberry\nÉglantine\n",
+    "victoria plum\n  MARROW\t\nVictoria P\neglantine\néglan\nvic\ndam\ndam\n",
+    "b a a ? a b a a",
+  )
+}
+
+test "an answer that fits neither jar on offer is asked again" with scenarios {
+  expect_same_as_letters(
+    "Damson\nGooseberry Fool\nMarrow\n",
+    "3\nmarrow\n02\nberry\ndamsons\ngooseberry  fool\n\ngoose\ndamson\n",
+    "? ? ? ? ? ? ? b b",
+  )
+}
+
+test "an answer that fits both names is asked again, even if it's all of one" with scenarios {
+  expect_same_as_letters(
+    "Plum\nPlum and Ginger\nStrawberry\nstrawberry\n",
+    "plum\nplum and\nStrawberry\nstraw\n4\nplum\nstrawberry\n",
+    "? b ? ? b a b",
+  )
+}
+
+test "an answer that's one jar's number and starts the other's name is asked again" with scenarios {
+  expect_same_as_letters(
+    "Medlar\nQuite Sharp Lemon\n" + "Damson\n".repeat(8) + "12 Fruit Medley\nMarrow\n",
+    "quite\n3\n6\n7\n1\n10\n12\n112\n11\nQUIT\n",
+    "b a b a ? b ? ? a quit",
+  )
+}
+
+test "a judging by name carries on from its record" with scenarios {
+  with_tool(() => {
+    write_file("entries", four_entries)
+    expect run_command(keeping, input: "quince\n3\na\nquit\n").stderr == left_before(4)
+    expect read_file("sheet") == four_jars + two_tastings + "tasting 3: jar 2 beat jar 3\n"
+
+    rest = run_command(keeping, input: "dam\nmarrow\n")
+    whole = run_command("taste entries --record whole", input: five_answers.join("")).stdout
+    expect rest.exit_code == 0 and questions_on(rest.stdout) == questions_on(whole)[3..]
+    expect results_on(rest.stdout) == results_on(whole)
+    expect read_file("sheet") == read_file("whole")
+  })
+}
+
+test "a demo takes whatever names and numbers it shows" (jars: TentSize, ways: List<(Bool, Bool)>)
+    with scenarios {
+  plan = ways + List.filled(bounds.worst_case(JarCount(jars)), (true, true))
+  letters = plan.map(((is_a, _)) => if is_a { "a\n" } else { "b\n" })
+  demo = "demo --jars {jars} --seed 1"
+  with_tool(() => {
+    by_letter = run_command(demo, input: letters.join(""))
+    var typed = ""
+    for i, asked in questions_on(by_letter.stdout) {
+      (is_a, is_by_name) = plan[i]
+      offer = asked.lines()[if is_a { 1 } else { 2 }]["  a) ".size..]
+      (name, some(number)) = offer.cut_text(" (jar ") else panic("an offer has a number")
+      typed.add("{if is_by_name { name } else { number.trim_suffix(")") }}\n")
+    }
+
+    expect run_command(demo, input: typed) == by_letter
+  })
 }

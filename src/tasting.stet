@@ -1,5 +1,6 @@
 // The conversation with a judge at the terminal.
 import io
+import unicode
 import ./bounds { JarCount }
 import ./merge_insertion { Ranker }
 import ./record_file { RecordFile }
@@ -152,7 +153,17 @@ fn parse_answer(line: [u8], first: Entry, second: Entry) -> Answer? {
   }
 }
 
-fn Entry.fits(self, typed: Str) -> Bool { typed == "{@number}" }
+fn Entry.fits(self, typed: Str) -> Bool { typed == "{@number}" or is_start_of(typed, @name) }
+
+// Capitals don't matter, but accents do.
+fn is_start_of(typed: Str, name: Str) -> Bool {
+  key = unicode.name_key(name)
+  rest = key.strip_prefix(unicode.name_key(typed)) else return false
+
+  // Some accents stay apart from their letter in a key, and the answer mustn't stop between them.
+  drops_accent = rest.chars.first() is some(next) and unicode.category(next) == :nonspacing_mark
+  rest.size < key.size and not drops_accent
+}
 
 // A lone q doesn't quit, because it's next to a on the keyboard and quitting ends the sitting.
 fn parse_keyword(line: [u8]) -> Answer? {

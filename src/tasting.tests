@@ -10,3 +10,90 @@ test "a number has to be whole and plain, and on offer" {
   typo = each("1", "2", "3", "07", "+7", "7.", "77", "1 2", "jar 7", "\u{ff17}", "9".repeat(30))
   expect answer_to(typo, "Damson", "Quince") is none
 }
+
+test "a, b and quit mean the same whatever the jams are called" {
+  expect answer_to(each("a", " A "), "Bramble", each("Apricot", "A")) == :first
+  expect answer_to(each("b", " B "), each("Bramble", "B"), "Apricot") == :second
+  expect answer_to(each("quit", " Quit "), each("Quite Sharp", "Quit"), "Damson") == :quit
+}
+
+test "a lone q is only the start of a name" {
+  expect answer_to("q", "Damson", "Quince") == :second
+  expect answer_to("q", "Damson", "Marrow") is none
+}
+
+test "capitals don't matter, nor how an accent is encoded" {
+  (typed, name) = each(
+    ("ÉGLAN", "églantine"),
+    ("églan", "E\u{301}glantine"),
+    ("e\u{301}", "Églantine"),
+    ("STRASSE", "Straße"),
+    ("ΒΎΣ", "Βύσσινο"),
+    ("İNC", "İncir"),
+  )
+
+  expect answer_to(typed, "Damson", name) == :second
+}
+
+test "an accent can't be left off, even from the answer's last letter" {
+  expect answer_to("e", "Elderberry", each("Églantine", "E\u{301}glantine")) == :first
+  expect answer_to("é", "Elderberry", "Églantine") == :second
+
+  // Unicode has no single character for these letters with their accents, in lower case.
+  expect answer_to("\u{1ecd}", "\u{1ecc}\u{300}sàn", "Damson") is none
+  expect answer_to("i", "İncir", "Damson") is none
+}
+
+// Each has its spellings, which all count as the same.
+table Letter | small: Str | capital: Str | other: Str {
+  e          | "e"        | "E"          | "e"
+  e_acute    | "é"        | "É"          | "E\u{301}"
+  one        | "1"        | "1"          | "1"
+  two        | "2"        | "2"          | "2"
+  space      | " "        | " "          | " "
+}
+
+type Spelling = small | capital | other
+type Spelled = List<(Letter, Spelling)>
+
+fn text_of(spelled: Spelled) -> Text {
+  spelled
+    .map(((letter, spelling)) => copy match spelling {
+      :small => letter.small
+      :capital => letter.capital
+      :other => letter.other
+    })
+    .join("")
+}
+
+// The ticket's rule, on letters and not on text.
+fn plainly_fits(typed: Spelled, number: [Letter], name: Spelled) -> Bool {
+  (answer, whole) = (letters_of(typed), letters_of(name))
+  answer == number or (not answer.is_empty() and whole.first_items(answer.size) == answer)
+}
+
+fn letters_of(spelled: Spelled) -> List<Letter> {
+  letters = spelled.map(((letter, _)) => letter)
+  start = letters.find_where(letter => letter != :space) else return []
+  last = letters.find_last_where(letter => letter != :space) else return []
+  copy letters[start..last + 1]
+}
+
+test "answers match a plain model" (common: Spelled, first_end: Spelled, second_end: Spelled) {
+  (first, second) = (common + first_end, common + second_end)
+  for source in [first, second, first_end] {
+    for size in 0..=source.size {
+      typed = source[..size].map(((letter, _)) => (letter, Spelling.all[size % 3]))
+      fits_first = plainly_fits(typed, [:two], first)
+      fits_second = plainly_fits(typed, [:one, :two], second)
+      answer = parse_answer(
+        text_of(typed),
+        Entry { number: 2, name: text_of(first) },
+        Entry { number: 12, name: text_of(second) },
+      )
+
+      expect answer
+        == if fits_first == fits_second { none } else if fits_first { :first } else { :second }
+    }
+  }
+}
