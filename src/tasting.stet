@@ -143,9 +143,9 @@ fn ask(first: Entry, second: Entry) -> Answer {
 
 // Returns none for a mistyped answer, which includes one that fits both jars.
 fn parse_answer(line: [u8], first: Entry, second: Entry) -> Answer? {
-  if parse_keyword(line) is some(answer) { return answer }
+  typed = as_seen(try line.utf8())
+  if parse_keyword(typed) is some(answer) { return answer }
 
-  typed = (try line.utf8()).trim()
   match (first.fits(typed), second.fits(typed)) {
     (true, false) => :first
     (false, true) => :second
@@ -153,7 +153,21 @@ fn parse_answer(line: [u8], first: Entry, second: Entry) -> Answer? {
   }
 }
 
-fn Entry.fits(self, typed: Str) -> Bool { typed == "{@number}" or is_start_of(typed, @name) }
+fn Entry.fits(self, typed: Str) -> Bool {
+  typed == "{@number}" or is_start_of(typed, as_seen(@name))
+}
+
+// Leaves out what a steward can't see: invisible characters, the kind of each space, and the spaces
+// at either end.
+fn as_seen(text: Str) -> Text {
+  var seen = ""
+  for c in text.chars {
+    if unicode.is_default_ignorable(c) { continue }
+    seen.push_char(if unicode.category(c) == :space_separator { ' ' } else { c })
+  }
+
+  unicode.trim(seen)
+}
 
 // Capitals don't matter, but accents do.
 fn is_start_of(typed: Str, name: Str) -> Bool {

@@ -97,3 +97,19 @@ test "answers match a plain model" (common: Spelled, first_end: Spelled, second_
     }
   }
 }
+
+// Joined files and pasted lists leave these in names.
+test "a name is matched as it looks on the screen" {
+  name = each("\u{feff}Plum Jam", "\u{200b} Plum Jam", "Pl\u{ad}um Jam", "Plum\u{a0}Jam")
+  expect answer_to(each("plum j", name), name, "Damson") == :first
+  expect answer_to("plum jam", name, "Plum Jam with Ginger") is none
+}
+
+test "no kind of space around an answer matters, or turns a letter into a name" {
+  space = each("\u{a0}", "\u{3000}", "\u{b}", "\u{200b}")
+  expect answer_to("{space}a{space}", "Bramble", "Apricot") == :first
+  expect answer_to("{space}quit{space}", "Quite Sharp", "Damson") == :quit
+  expect answer_to("{space}12{space}", "Damson", "Quince") == :second
+  expect answer_to("{space}dam{space}", "Damson", "Quince") == :first
+  expect answer_to(space, "{space}Damson", "Quince") is none
+}
