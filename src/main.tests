@@ -660,3 +660,12 @@ test "a demo takes whatever names and numbers it shows" (jars: TentSize, ways: L
     expect run_command(demo, input: typed) == by_letter
   })
 }
+
+test "a line may have 1,024 bytes, or more for a long name" with scenarios {
+  (entries, typed, letters) = each(
+    ("Damson\nQuince\n", "dam".pad_end(1024) + "\n" + "quince".pad_end(1023) + "\n", "? b"),
+    ("Damson\n{"é".repeat(600)}\n", "E\u{301}".repeat(600) + "\r\n", "b"),
+  )
+
+  expect_same_as_letters(entries, typed, letters)
+}

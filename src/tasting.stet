@@ -15,9 +15,6 @@ type Answer = first | second | quit
 // A jar on offer, as the screen shows it.
 type Entry { number: Int, name: Str }
 
-// This is far longer than any answer. A longer line is just one more mistyped answer.
-const max_answer_bytes = 1024
-
 // Offers the jams in pairs until they're ranked, and then prints the results. If there's a record,
 // this carries on from its verdicts, and adds each new one to it.
 pub fn judge(names: [Text], take kept: RecordFile? = none) {
@@ -131,7 +128,9 @@ fn ask(first: Entry, second: Entry) -> Answer {
 
   loop {
     io.write_stdout("Which is better? ")
-    line = io.read_stdin_line(max_answer_bytes) catch io.Error { reason: :too_large, .. } {
+    line = io.read_stdin_line(
+      max_answer_bytes(first, second)
+    ) catch io.Error { reason: :too_large, .. } {
       some([])
     }
 
@@ -139,6 +138,12 @@ fn ask(first: Entry, second: Entry) -> Answer {
     if parse_answer(line else return :quit, first, second) is some(answer) { return answer }
     io.write_stdout("No need to taste again. Type a or b (no ties), or quit to give up.\n")
   }
+}
+
+// A longer line is just one more mistyped answer. There's room for either name in full, which can
+// take three times the bytes with other capitals, or with its accents typed separately.
+fn max_answer_bytes(first: Entry, second: Entry) -> Size {
+  max(1024, 4 * max(first.name.size, second.name.size))
 }
 
 // Returns none for a mistyped answer, which includes one that fits both jars.
