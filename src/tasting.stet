@@ -148,6 +148,34 @@ fn max_answer_bytes(first: Entry, second: Entry) -> Size {
 
 // Returns none for a mistyped answer, which includes one that fits both jars.
 fn parse_answer(line: [u8], first: Entry, second: Entry) -> Answer? {
+  // A line that says a, b or quit means that, whatever the jams are called.
+  claim if parse_keyword(line) is some(answer) { result == answer }
+
+  // Any other picks a jar just when it fits that one alone, and never quits.
+  claim if line.utf8() is some(text) {
+    seen = as_seen(text)
+    if parse_keyword(seen) is some(answer) {
+      result == answer
+    } else {
+      (result == :first) == (first.fits(seen) and not second.fits(seen))
+        and (result == :second) == (second.fits(seen) and not first.fits(seen))
+        and result != :quit
+    }
+  } else {
+    result is none
+  }
+
+  // However the jams are named, a jar's number never counts for its rival.
+  claim if line.utf8() is some(text) and as_seen(text) == "{first.number}" { result != :second }
+  claim if line.utf8() is some(text) and as_seen(text) == "{second.number}" { result != :first }
+
+  // Nor can names decide between two jams that share one.
+  claim if first.name == second.name and result is not none and line.utf8() is some(text) {
+    seen = as_seen(text)
+    parse_keyword(seen) is not none or seen == "{first.number}" or seen == "{second.number}"
+  }
+
+  proof keyword_is_plain(line)
   typed = as_seen(try line.utf8())
   if parse_keyword(typed) is some(answer) { return answer }
 
@@ -165,8 +193,12 @@ fn Entry.fits(self, typed: Str) -> Bool {
 // Leaves out what a steward can't see: invisible characters, the kind of each space, and the spaces
 // at either end.
 fn as_seen(text: Str) -> Text {
+  claim if text.is_ascii() { result == unicode.trim(text) }
+
   var seen = ""
   for c in text.chars {
+    invariant if text.is_ascii() { _rest.is_ascii() and seen.bytes + _rest.bytes == text.bytes }
+
     if unicode.is_default_ignorable(c) { continue }
     seen.push_char(if unicode.category(c) == :space_separator { ' ' } else { c })
   }
@@ -197,5 +229,13 @@ fn parse_keyword(line: [u8]) -> Answer? {
     "b" => :second
     "quit" => :quit
     else => none
+  }
+}
+
+// Leaving out what can't be seen changes no line that already says a, b or quit.
+proof fn keyword_is_plain(line: [u8]) {
+  claim if parse_keyword(line) is not none { line.is_ascii() }
+  claim if parse_keyword(line) is not none {
+    line.utf8() is some(text) and unicode.trim(text).bytes == line.trim()
   }
 }
