@@ -20,13 +20,14 @@ you if luck brought you in under it.
 Only a line feed ends a line of entries. Windows line endings work, but a file with carriage returns
 alone is read as one jam.
 
-`demo` takes `--jars` too, and `--seed N` makes it or `simulate` repeatable. Answer `a` or `b`, or
-`quit` to give up. If you mistype, you're asked again, with no need for another taste.
+`demo` takes `--jars` too, and `--seed N` makes it or `simulate` repeatable. Answer with the
+better jar's letter, number or name, or `quit` to give up. If you mistype, you're asked again, with
+no need for another taste.
 
     Tasting 2 of at most 3
       a) Marrow (jar 3)
       b) Damson (jar 1)
-    Which is better? b
+    Which is better? dam
 
     The ranking
       1st  jar 2  Quince
@@ -46,6 +47,25 @@ jars, though a lucky ordering may take fewer.
 It exits with 1 if the judge leaves early, and with 2 for a bad option, an unusable file, a record
 that's in use, or input or output that fails. If a table is too large for memory, it exits with 102
 or the system kills it.
+
+## Answering
+
+Type what the judge said. Here are some answers to this pair:
+
+      a) Plum (jar 7)
+      b) Plum and Ginger (jar 12)
+
+| You type | The better jar | Why |
+|-|-|-|
+| `a` | Plum | It's that jar's letter. |
+| `7` | Plum | It's that jar's number. |
+| `plum and ginger`, `Plum a` | Plum and Ginger | It's that jam's name, or the start of it. |
+| `plum` | You're asked again | It fits both, and a whole name gets no preference. |
+| `1`, `07`, `ginger` | You're asked again | It fits neither. A number has to be whole, with no leading zero. |
+
+Capitals and spaces around the answer don't matter, but accents and spaces inside a name do. Jars
+that aren't on offer play no part. `a`, `b` and `quit` keep their meanings whatever the jams are
+called, so type `ap` for Apricot. Any other single letter is the start of a name, so `q` picks Quince.
 
 ## Keeping a record
 
@@ -107,9 +127,14 @@ tested that the ranker hands the judge on unchanged, and that only `offer` calls
   the tastings are under the minimum, and each row of whole tastings has twice as many spoonfuls.
   It's given the ranker's own ranking and count. Laying it out, and the number in the remark, are
   only tested.
-- Past a record's verdicts, the ranker only gets one from a line that says `a` or `b`, and is told
-  the right one. No such answer is thrown away, and the judge is only taken to have left at `quit`
-  or the end of the input. Which jar is shown as `a` is only tested.
+- Past a record's verdicts, the ranker only gets one from a line that picks a jar, and is told the
+  right one, whether that was by letter, number or name. No such answer is thrown away, and the judge
+  is only taken to have left at `quit` or the end of the input. Which jar is shown as `a`, and which
+  lines are too long to read, are only tested.
+- `a`, `b` and `quit` mean the same whatever the jams are called. Any other answer picks a jar just
+  when it fits that one and not the other, going by that pair's own numbers and names. A jar's number
+  never counts for its rival, and a name never decides between two jams that share it. Which answers
+  fit a jar, and leaving out invisible characters and unusual spaces, are only tested.
 - A tasting whose verdict was read from the record gets that verdict, and isn't shown or asked. A
   new verdict's line is written and synced, once and as it was answered, before anything more is
   shown. The line's wording, reading it back, and surviving a crash are only tested.
@@ -130,6 +155,8 @@ tested that the ranker hands the judge on unchanged, and that only `offer` calls
   total tastings also equal Knuth's, and for a judge who answers by whim. On shuffled tables of up
   to 1,368 jars, each question is compared with that of a separate, plain version.
 - The same rules on the screen, for generated mixes of answers and typos, with up to 14 jars.
+- Answers by name and number against the same answers by letter, on the screen and in the record, and
+  on the screen for a thousand jars. Which answers fit, against a plain model on generated names.
 - A judging with any mix of quits, kills and power cuts between tastings, against one sitting. A
   kill, a power cut or a failing disk during a small judging's file operations. Judges who start on
   the same record at once. A real kill and a real lock, with a thousand jars.
@@ -148,5 +175,5 @@ safe are guarded.
 The algorithm is in src/merge_insertion.stet and src/search.stet, and the bounds are in
 src/bounds.stet. The rules are the claims on `Ranker.rank` and in src/scorecard.stet, and the lemmas
 behind them are in src/proofs/. A record's text is in src/record.stet, its file is in
-src/record_file.stet, and the standings are in src/standings.stet. `stet prove --list-claims` lists
-every claim.
+src/record_file.stet, and the standings are in src/standings.stet. Answers are read in
+src/tasting.stet. `stet prove --list-claims` lists every claim.
