@@ -105,50 +105,63 @@ Keeping a record costs two syncs of the disk for each verdict.
 
 ## What's proved, and what isn't
 
-**Proved of the ranker,** for a table of any size and any answers:
+The proofs cover the working out, and not what you see. **Reading the entries and the options, and
+what's printed, are only tested.** That includes the jars shown as `a` and `b`, the order of the
+printed ranking, and the figures in the results and the standings.
+
+**Proved of the ranking,** for a table of any size and any answers:
 - Every jar is in a finished ranking exactly once.
-- Each jar beat the one just below it, and no answer goes against the ranking. So if the answers
-  are consistent with some scores, the ranking is an ordinary sort by those scores.
+- Each jar beat the one just below it, and no answer goes against the ranking. So if your answers
+  are consistent, it's the ranking that an ordinary sort would give.
 - No pair is offered twice, in either order, and no jar is offered against itself.
 - The tastings never exceed Ford-Johnson's known worst case, even counting one that's left
-  unanswered. Each search of n jars takes at most log2(n + 1) tastings, rounded up.
-- Its indexes and arithmetic stay in range, apart from the tasting counter, which is guarded. It
-  always ends for the simulated judge.
+  unanswered. Placing a jar among n others takes at most log2(n + 1) tastings, rounded up.
+- No index or arithmetic in the ranker goes out of range, apart from the count of tastings, which is
+  checked as it runs.
 
-Those proofs are about a scorecard, which `Scorecard.taste` fills in as it asks the judge. No other
-code can make a pair to offer, and every tasting is proved to be on the ranker's own card, with the
-pair and the answer that passed through `offer`. A claim can't name a callback's calls, so it's only
-tested that the ranker hands the judge on unchanged, and that only `offer` calls it, just once.
+These rules are proved of the ranker's own list of tastings. It's only tested that each tasting on
+that list is put to the judge just once, and that the answer comes back unchanged.
 
-**Proved around it:**
-- The minimum is exactly log2(n!), rounded up, and the worst case is exactly Knuth's sum. The proof
-  takes those formulas from the literature, and relies on the claims of Stet's big integers.
-- A judge's report is worked out from those two numbers. Its remark begins with "Lucky" just when
-  the tastings are under the minimum, and each row of whole tastings has twice as many spoonfuls.
-  It's given the ranker's own ranking and count. Laying it out, and the number in the remark, are
-  only tested.
-- Past a record's verdicts, the ranker only gets one from a line that picks a jar, and is told the
-  right one, whether that was by letter, number or name. No such answer is thrown away, and the judge
-  is only taken to have left at `quit` or the end of the input. Which jar is shown as `a`, and which
-  lines are too long to read, are only tested.
-- `a`, `b` and `quit` mean the same whatever the jams are called. Any other answer picks a jar just
-  when it fits that one and not the other, going by that pair's own numbers and names. A jar's number
-  never counts for its rival, and a name never decides between two jams that share it. Which answers
-  fit a jar, and leaving out invisible characters and unusual spaces, are only tested.
-- A tasting whose verdict was read from the record gets that verdict, and isn't shown or asked. A
-  new verdict's line is written and synced, once and as it was answered, before anything more is
-  shown. The line's wording, reading it back, and surviving a crash are only tested.
-- Opening a record only saves over a file that was empty when it was locked, and `standings` only
-  reads files. Which records are refused, and keeping a second `taste` out, are only tested.
+**Proved of your answers:**
+- `a`, `b` and `quit` mean the same whatever the jams are called.
+- Any other answer picks a jar just when it fits that one and not the other. **Which answers fit a
+  jar is only tested,** including capitals, accents, invisible characters and the limit on a line.
+- A jar's number never picks the other jar, and a name never decides between two jams whose names
+  are exactly the same.
+- A new verdict always goes to the jar that you picked, whether by letter, number or name. A mistyped
+  line is never a verdict, and an answer that picks a jar is never asked for again.
+- You're only taken to have left at `quit` or the end of the input.
+
+**Proved of the results:**
+- The minimum is exactly log2(n!), rounded up, and the worst case is exactly Knuth's formula. Those
+  formulas are taken from the literature.
+- The closing remark begins with "Lucky" just when your tastings are under the minimum.
+
+**Proved of a record:**
+- Once a judging has its record open, each new verdict is written to it once, as you answered, and
+  synced to the disk before anything more is shown.
+- A verdict that was read from the record is used, and its pair isn't shown or asked again.
+- Starting a record only saves over a file that was found empty, and `standings` changes no file.
+
+**That no verdict is lost is only tested.** The proofs don't cover keeping the earlier lines, a line's
+wording, reading the record back or surviving a crash. Nor do they cover which records are refused,
+keeping a second `taste` out, or a record that's changed while it's in use.
+
+**Proved of the standings,** for the verdicts that they're given:
 - No ranking that agrees with the verdicts puts a jar above its best place or below its worst, and
-  there's one that puts it at each of those two. That it could take every place between, that a
-  finished record's standings are its ranking, and handing the places to the screen are only tested.
-- A simulation's tally starts with the true bounds, and counts a table as lucky just when it's under
-  its minimum. Its check of a ranking passes only the judge's own order, and every pair that's
-  offered is handed to the judge's memory. That memory, the tally's other figures and printing them
-  are only tested.
-- Each step of `check` goes to the very next ordering, and there's a step from every ordering but
-  the last. That it starts at the first, and judges each one, is only tested.
+  there's one that puts it at each of those two.
+
+It's only tested that they're given all of the record's verdicts, that a jar could take every place
+in between, and that a finished record's standings are its ranking.
+
+**Proved of `simulate` and `check`:**
+- Judging a table always ends, and only the judge's own order passes as a right ranking.
+- They use the true minimum and worst case, and call a count of tastings lucky just when it's under
+  the minimum.
+- Each step of `check` goes to the very next ordering, and it can step from every one but the last.
+
+Their counts and totals, and noticing a repeated pair, are only tested. So is that `check` starts at
+the first ordering and judges each one.
 
 **Tested:**
 - The ranker's rules again, as the judge sees them: on every ordering of up to 8 jars, where the
