@@ -60,3 +60,44 @@ These follow the rules as written, but could give a wrong verdict or ranking wit
 - A record that's moved, emptied or added to while in use, reached by a link, or is the entries, a
   pipe or a folder. Closed and full streams, a real terminal, and the program piped into itself.
 - `check` for 10 jars, `simulate` for 1, 48, 8,192 and 8,193, and the standings of a thousand.
+
+## 2027-01-06, second review, of 51b5bb8
+
+No new bug. The code hasn't changed since the review above, and **both of its bugs are still there.**
+The first also happens just before the last verdict. The second happens in Thai too, where `ม` picks
+มะม่วง over มังคุด.
+
+### For the owner to decide
+
+The rules could fairly be read to allow each of these, but a steward could be caught out.
+- **An answer typed twice.** A second `a` and Enter, typed or pasted before the next pair is shown,
+  is that pair's verdict. It goes in the record untasted, and can't be taken back.
+- **Half an answer, and then the end of the input.** At a terminal, `qui` and Ctrl-D twice gives
+  Quince the verdict over Damson, and the judging goes on. `printf qui` gives the same verdict.
+- **A doubled space in a name.** With `Plum  and Ginger` (two spaces) and `Plum and Apple` on offer,
+  `plum and` picks the apple. The ticket says that spaces inside a name matter.
+- **A line with only a control character is a jar.** Entries that end with an old DOS Ctrl-Z, as in
+  `printf 'Damson\nQuince\n\032'`, get a third jar called "�", which is offered and ranked.
+- **Tidying the entries between sittings.** Joining two files can leave a byte-order mark before
+  "Quince". If that's later removed, `taste` refuses the record for "a different name", though both
+  look the same. Nothing is lost, but the message doesn't show what to put back.
+
+### Tried, with no fault found
+
+- 3,000 records with lines dropped, repeated, swapped, reversed or added to, or one record after
+  another, through both commands. Each refusal named the same line as a separate model, and no file
+  was changed.
+- A limit on the record's size at each of its 225 bytes, as for a full disk. Each run stopped with
+  exit 2, and carried on afterwards to the same record.
+- 5,789 `standings` during 843 sittings on 300 jars, with cut-off lines between them. None failed or
+  went backwards.
+- Fifteen changes during a judging, each before the first, second and last verdict: an editor's save,
+  a renamed folder, a hard link, a removed verdict and so on. Only bug 1 above did harm. Touching the
+  record before a sitting's first verdict also stops it with exit 2.
+- Dangling and redirected links, a record's permissions, odd file names, the record as standard input
+  or output, the two files swapped, and entries from a pipe or a terminal.
+- About 150,000 characters, each in a name and alone, through a record to the standings. Answers in
+  Korean, Japanese, Vietnamese, Hebrew, Arabic and emoji, and at both limits on a line's length.
+- Ctrl-C, a hang-up, suspending and line editing at a terminal, and input that doesn't block.
+- Each option's limits, `simulate`'s averages against `check`'s for 5 and 8 jars, `check` for 11,
+  the 4,199 invented names, a demo of 30,000 jars, and the standings of 10,000.
