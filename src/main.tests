@@ -576,6 +576,29 @@ test "a record that's changed during a judging stops it at the next verdict" wit
   })
 }
 
+const has_changed = "jam-judge: \"sheet\": it has changed since it was read\n"
+
+test "a verdict that's corrected during a judging stops it, and is carried on from" with scenarios {
+  corrected = four_jars + "tasting 1: jar 2 beat jar 1\n"
+  with_tool(() => {
+    write_file("entries", four_entries)
+    tent = start_command(keeping)
+    tent.type_text("a\n")
+    expect becomes_true(1s, () => questions_on(tent.stdout()).size == 2)
+    screen = tent.stdout()
+    write_file("sheet", corrected)
+    tent.type_text("a\n".repeat(4))
+    expect tent.wait_for_exit(1s) == 2
+    expect tent.stdout() == screen and tent.stderr() == has_changed
+    expect read_file("sheet") == corrected
+
+    rest = run_command(keeping, input: five_answers[1..].join(""))
+    whole = run_command("taste entries --record whole", input: five_answers.join("")).stdout
+    expect rest.exit_code == 0 and results_on(rest.stdout) == results_on(whole)
+    expect read_file("sheet") == read_file("whole")
+  })
+}
+
 const asked_again =
   "No need to taste again. Type a or b (no ties), or quit to give up.\nWhich is better? "
 
