@@ -599,6 +599,59 @@ test "a verdict that's corrected during a judging stops it, and is carried on fr
   })
 }
 
+type Edit = overwrite(u8) | swap_with_next | insert(u8) | remove | cut_here
+
+fn edited(before: [u8], position: u8, change: Edit) -> List<u8> {
+  var bytes = copy before
+  at = Int(position) % bytes.size
+  match change {
+    :overwrite(byte) => bytes[at] = byte
+    :swap_with_next => bytes.swap(at, (at + 1) % bytes.size)
+    :insert(byte) => bytes.insert(at, byte)
+    :remove => _ = bytes.remove(at)
+    :cut_here => bytes.truncate(at)
+  }
+
+  bytes
+}
+
+type Answered = Int where 0 <= it <= 4  // Of five_answers, with at least one still to come.
+
+test "any change to a record, while any pair waits, stops the judging and is left as it is" (
+  answered: Answered,
+  carried_over: Answered,
+  is_cut_off: Bool,
+  position: u8,
+  change: Edit,
+) with scenarios {
+  earlier = min(carried_over, answered)
+  with_tool(() => {
+    write_file("entries", four_entries)
+    if earlier > 0 {
+      expect run_command(keeping, input: five_answers[..earlier].join("")).exit_code == 1
+      kept = read_file("sheet") else panic("there's a record")
+      if is_cut_off { write_file("sheet", kept + "tasting") }
+    }
+
+    tent = start_command(keeping)
+    tent.type_text(five_answers[earlier..answered].join(""))
+    expect becomes_true(1s, () => questions_on(tent.stdout()).size == answered - earlier + 1)
+    screen = tent.stdout()
+    before = read_file_bytes("sheet") else panic("there's a record")
+    after = edited(before, position, change)
+    if after != before { write_file("sheet", after) }
+
+    tent.type_text(five_answers[answered..].join(""))
+    if after == before {
+      expect tent.wait_for_exit(1s) == 0
+    } else {
+      expect tent.wait_for_exit(1s) == 2
+      expect tent.stdout() == screen and tent.stderr() == has_changed
+      expect read_file_bytes("sheet") == after
+    }
+  })
+}
+
 const asked_again =
   "No need to taste again. Type a or b (no ties), or quit to give up.\nWhich is better? "
 
