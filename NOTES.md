@@ -24,6 +24,8 @@
 10. An answer by name or number has just the same effect as that jar's letter: the same next
     question, the same line in the record and the same results.
 11. An answer that fits both jars never picks one of them.
+12. If the record's text changes while a pair waits, the judging stops at that verdict and leaves the
+    record as it found it.
 
 ## Other rules
 - A tasting is two spoonfuls, one from each jar.
@@ -49,7 +51,7 @@
   the whole list is saved at once. So starting a record needs a folder that can be written.
 - A cut-off last line stays in the record until the next verdict, and so for good in a finished one.
 - `standings` refuses an empty record, as missing its line 1.
-- If a record is moved, replaced or added to while `taste` is using it, the judging stops at the
-  next verdict with exit 2.
+- A record that's moved or replaced while `taste` is using it stops the judging like one that's
+  changed, even if its text is the same. So does saving it unchanged before a sitting's first verdict.
 - `taste` needs a record that it can write, even a finished one. `standings` serves for one that's
   read-only.

@@ -45,8 +45,8 @@ The minimum is log2(n!) tastings, rounded up. No method can promise fewer for ev
 jars, though a lucky ordering may take fewer.
 
 It exits with 1 if the judge leaves early, and with 2 for a bad option, an unusable file, a record
-that's in use, or input or output that fails. If a table is too large for memory, it exits with 102
-or the system kills it.
+that's in use or has changed, or input or output that fails. If a table is too large for memory, it
+exits with 102 or the system kills it.
 
 ## Answering
 
@@ -80,6 +80,11 @@ its results again. A missing or empty one is started afresh, and one `taste` at 
     jar 3: Marrow
     tasting 1: jar 2 beat jar 1
 
+If the record's text changes while a pair waits, the judging stops at that verdict with exit 2, and
+says so. It doesn't keep that verdict or show a ranking, and leaves the record as you saved it. The
+same command then carries on from your correction, so long as the later lines still have the pairs
+that would have been offered.
+
 `standings RECORD` gives each jar's best and worst place among all the rankings that agree with the
 verdicts, so a prize can be announced as soon as it's settled. It changes nothing, and works while
 the judging goes on.
@@ -101,7 +106,8 @@ takes quadratic time: 0.4 seconds for 100,000 jars, and 40 for a million. Memory
 table. For a million jars, a demo takes 100 MB, and `simulate`, which remembers each pair, 170 MB.
 
 The standings take quadratic time too: 0.02 seconds for a thousand jars, and 2 for ten thousand.
-Keeping a record costs two syncs of the disk for each verdict.
+Keeping a record costs two syncs of the disk for each verdict, and one read of the whole record to
+see that it hasn't changed. For a thousand jars, the read takes well under a millisecond.
 
 ## What's proved, and what isn't
 
@@ -140,12 +146,15 @@ that list is put to the judge just once, and that the answer comes back unchange
 **Proved of a record:**
 - Once a judging has its record open, each new verdict is written to it once, as you answered, and
   synced to the disk before anything more is shown.
+- Before a verdict is written, the record is read again. Nothing is cut from it or added to it unless
+  it has just the bytes that this judging last read and wrote.
 - A verdict that was read from the record is used, and its pair isn't shown or asked again.
 - Starting a record only saves over a file that was found empty, and `standings` changes no file.
 
 **That no verdict is lost is only tested.** The proofs don't cover keeping the earlier lines, a line's
 wording, reading the record back or surviving a crash. Nor do they cover which records are refused,
-keeping a second `taste` out, or a record that's changed while it's in use.
+keeping a second `taste` out, or noticing a record that's been moved or swapped for another file.
+A change in the instant that a verdict is being written isn't guarded against.
 
 **Proved of the standings,** for the verdicts that they're given:
 - No ranking that agrees with the verdicts puts a jar above its best place or below its worst, and
@@ -173,6 +182,8 @@ the first ordering and judges each one.
 - A judging with any mix of quits, kills and power cuts between tastings, against one sitting. A
   kill, a power cut or a failing disk during a small judging's file operations. Judges who start on
   the same record at once. A real kill and a real lock, with a thousand jars.
+- A record with a generated change, while any pair of a small judging waits, and a real one that's
+  copied over with its size and time kept.
 - The standings against a list of every ranking, at each point of every judging of up to 5 jars, and
   for generated verdicts on 7.
 - Each kind of damage to a record, and records with a byte changed at random.

@@ -11,6 +11,8 @@ pub type RecordFile {
   pub readonly verdicts: List<Verdict>,
   // This holds a lock, which ends with the program, however that ends.
   log: io.Appender,
+  // All that the file should hold, including any line that was cut off.
+  contents: List<u8>,
   // Where the last whole line ends.
   end: Size,
 }
@@ -33,11 +35,12 @@ pub fn open(path: Path, names: [Text]) -> RecordFile {
     log = lock(path)
   }
 
-  found = record.parse(log.file.read_all(), names)
+  contents = log.file.read_all()
+  found = record.parse(contents, names)
 
   // The last sitting may have been killed between writing a verdict and syncing it.
   log.sync()
-  RecordFile { verdicts: found.verdicts, log, end: found.size }
+  RecordFile { verdicts: found.verdicts, log, contents, end: found.size }
 }
 
 fn lock(path: Path) -> io.Appender {
@@ -45,27 +48,43 @@ fn lock(path: Path) -> io.Appender {
 }
 
 // Adds the next tasting's verdict, in place of any line that was cut off. Once this returns, it's
-// safely on the disk.
+// safely on the disk. It fails with `changed` if anything else has changed the record.
 pub fn RecordFile.add(edit self, verdict: Verdict) {
+  // Nothing is cut or added unless the file was just read, and held what this judging left in it.
+  claim before io.Appender.cut_to(_, _) {
+    last io.File.read_all returned found and found == old @contents
+  }
+
+  claim before io.Appender.add(_, _) {
+    last io.File.read_all returned found and found == old @contents
+  }
+
   claim before io.Appender.cut_to(_, size) { size == old @end }
   claim if succeeds { @end == @log.size and @log.synced_size == @log.size }
   claim if succeeds {
     line = record.verdict_line(@verdicts.size, verdict).bytes + ['\n']
     @verdicts == old @verdicts + [verdict]
+      and @contents == (old @contents).first_items(old @end) + line
       and @end == old @end + line.size
       and @log.added.size >= line.size
       and @log.added[@log.added.size - line.size..] == line
   }
 
+  // The appender notices a file that's moved or resized, but not one that's written over. A copy
+  // can keep the file's time too, so only its bytes will tell.
+  if @log.file.read_all() != @contents { fail @log.file.error(:changed) }
   @log.cut_to(@end)
 
   // A power cut can keep the end of a write and lose its start. So the ending, which makes the line
   // count, waits until the rest is safe.
-  @log.add(record.verdict_line(@verdicts.size + 1, verdict))
+  text = record.verdict_line(@verdicts.size + 1, verdict)
+  @log.add(text)
   @log.sync()
   @log.add("\n")
   @log.sync()
 
+  @contents.truncate(@end)
+  @contents.extend(text + "\n")
   @end = @log.size
   @verdicts.push(verdict)
 }
