@@ -42,7 +42,7 @@ test "a whole judging" with scenarios {
 }
 
 test "a mistyped answer changes nothing, and isn't a tasting" with scenarios {
-  typo = each("", " ", "qq", "ab", "a b", "4", "01", "both", "\u{e1}", "a".repeat(5000))
+  typo = each("", " ", "q", "qq", "ab", "a b", "4", "01", "both", "\u{e1}", "a".repeat(5000))
   with_tool(() => {
     clean = run_command("taste three", input: "a\na\nb\n")
     messy = run_command("taste three", input: "{typo}\n A \r\na\n{typo}\n{typo}\nB")
@@ -702,6 +702,19 @@ test "an answer that's one jar's number and starts the other's name is asked aga
     "quite\n3\n6\n7\n1\n10\n12\n112\n11\nQUIT\n",
     "b a b a ? b ? ? a quit",
   )
+}
+
+test "a stray key is asked again, even if it's accented or is a whole name" with scenarios {
+  (entries, typed, letters) = each(
+    ("Damson\nQuince\n", "q\n Q \nd\nda\n", "? ? ? a"),
+    (
+      "Strawberry\nGooseberry\nÉglantine\nX\n",
+      "s\ng\ngo\né\ne\u{301}\nx\n4\nx\n2\nég\n",
+      "? ? b ? ? ? b ? a b",
+    ),
+  )
+
+  expect_same_as_letters(entries, typed, letters)
 }
 
 test "a judging by name carries on from its record" with scenarios {

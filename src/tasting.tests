@@ -17,9 +17,9 @@ test "a, b and quit mean the same whatever the jams are called" {
   expect answer_to(each("quit", " Quit "), each("Quite Sharp", "Quit"), "Damson") == :quit
 }
 
-test "a lone q is only the start of a name" {
-  expect answer_to("q", "Damson", "Quince") == :second
-  expect answer_to("q", "Damson", "Marrow") is none
+test "a lone q is mistyped, but two letters start a name" {
+  expect answer_to("q", "Damson", each("Quince", "Q", "Marrow")) is none
+  expect answer_to("qu", "Damson", "Quince") == :second
 }
 
 test "capitals don't matter, nor how an accent is encoded" {
