@@ -165,6 +165,11 @@ fn parse_answer(line: [u8], first: Entry, second: Entry) -> Answer? {
     result is none
   }
 
+  // One stray key can't pick a jar by its name.
+  claim if line.utf8() is some(text) and as_seen(text).char_list() is [c] and unicode.is_letter(c) {
+    result == parse_keyword(as_seen(text))
+  }
+
   // However the jams are named, a jar's number never counts for its rival.
   claim if line.utf8() is some(text) and as_seen(text) == "{first.number}" { result != :second }
   claim if line.utf8() is some(text) and as_seen(text) == "{second.number}" { result != :first }

@@ -22,6 +22,36 @@ test "a lone q is mistyped, but two letters start a name" {
   expect answer_to("qu", "Damson", "Quince") == :second
 }
 
+// Every character of a general category, such as L for letters.
+fn chars_of(category: Str) -> List<Char> {
+  ranges = unicode.category_ranges(category) else panic("Unicode has that category")
+  var chars = List<Char>()
+  for range in ranges.chunks(2) {
+    for code in range[0]..=range[1] {
+      chars.push(Char.of(u32(code)) else panic("these ranges only hold characters"))
+    }
+  }
+
+  chars
+}
+
+test "no single letter of Unicode's but a or b is a verdict, however it's encoded" {
+  set_time_limit(120s)
+  for c in chars_of("L") {
+    if c is 'a' | 'A' | 'b' | 'B' { continue }
+    expect answer_to("{c}", "{c}", "9") is none
+    apart = unicode.nfd("{c}")
+    if apart != "{c}" { expect answer_to(apart, "{c}", "9") is none }
+  }
+}
+
+test "accents and what can't be seen don't make one letter into two" {
+  letter = each("a", "q", "ß", "İ", "ọ", "ж") + each("\u{300}", "\u{301}\u{323}")
+  unseen = each("", " ", "\u{200b}")
+  expect answer_to("{unseen}{letter}{unseen}", "{letter}x jam", "Damson") is none
+  expect answer_to("{unseen}{letter}x{unseen}", "{letter}x jam", "Damson") == :first
+}
+
 test "capitals don't matter, nor how an accent is encoded" {
   (typed, name) = each(
     ("ÉGLAN", "églantine"),
@@ -69,6 +99,7 @@ fn text_of(spelled: Spelled) -> Text {
 // The ticket's rule, on letters and not on text.
 fn plainly_fits(typed: Spelled, number: [Letter], name: Spelled) -> Bool {
   (answer, whole) = (letters_of(typed), letters_of(name))
+  if answer is [:e] | [:e_acute] { return false }
   answer == number or (not answer.is_empty() and whole.first_items(answer.size) == answer)
 }
 
