@@ -1,9 +1,9 @@
 # Notes
 
 ## Open questions
-- **Should a lone `q` pick Quince?** Here it does, like the start of any other name, since only `a`,
-  `b` and `quit` are set apart. But `q` is next to `a` on the keyboard and looks like a short `quit`,
-  and a verdict can't be taken back. Asking for two letters of a name would stop such slips.
+- **Is a Chinese character or a Korean syllable a single letter?** Here it is, as Unicode has it, so
+  a jam called 梅 is picked by `a`, `b` or its number. It can be a whole word, but being asked again
+  costs less than a wrong verdict.
 
 ## Rules that must always hold
 1. If my answers are consistent, the ranking is the one that an ordinary sort would give.
@@ -12,7 +12,8 @@
    when I carry on, and counts once.
 4. I never taste more pairs than Ford-Johnson's known worst case.
 5. A mistyped answer never counts as a verdict, and never costs me a spoonful. It's mistyped if
-   it isn't `a`, `b` or `quit`, and doesn't fit just one of the two jars on offer.
+   it isn't `a`, `b` or `quit`, and doesn't fit just one of the two jars on offer. No single letter
+   but `a` or `b` ever counts, even if it's accented or is a jam's whole name.
 6. The spoonfuls and the minimum that I'm shown are exact, and I'm called lucky just when I came in
    under the minimum.
 7. With a record, however often I stop, even by a crash, no verdict is lost once the screen has
@@ -40,7 +41,8 @@
 - A line of over 1,024 bytes, counting its ending, is mistyped. If a name on offer has over 256
   bytes, the limit is four times its size, so that it can be typed whole.
 - There are no ties, and an answer can't be taken back, since that would offer its pair again.
-- A lone `q` never quits, because it's next to `a` on the keyboard.
+- `ß` is a single letter, though `ss` fits it. A lone digit, symbol or punctuation mark isn't a
+  letter, and can start a name.
 - The end of the input is the same as `quit`. There's no ranking, and without a record nothing is
   saved.
 - An inconsistent judge is never caught out, because no question's answer follows from earlier ones.

@@ -61,11 +61,16 @@ Type what the judge said. Here are some answers to this pair:
 | `7` | Plum | It's that jar's number. |
 | `plum and ginger`, `Plum a` | Plum and Ginger | It's that jam's name, or the start of it. |
 | `plum` | You're asked again | It fits both, and a whole name gets no preference. |
+| `p` | You're asked again | It's a single letter, which could be a stray key. |
 | `1`, `07`, `ginger` | You're asked again | It fits neither. A number has to be whole, with no leading zero. |
 
 Capitals and spaces around the answer don't matter, but accents and spaces inside a name do. Jars
 that aren't on offer play no part. `a`, `b` and `quit` keep their meanings whatever the jams are
-called, so type `ap` for Apricot. Any other single letter is the start of a name, so `q` picks Quince.
+called. Any other single letter is mistyped, even if it's accented or is a jam's whole name. So type
+`ap` for Apricot and `qu` for Quince.
+
+**An answer that's typed twice counts for the next pair too,** before anyone has tasted it, and a
+verdict can't be taken back. So wait for each pair to be shown.
 
 ## Keeping a record
 
@@ -130,8 +135,11 @@ that list is put to the judge just once, and that the answer comes back unchange
 
 **Proved of your answers:**
 - `a`, `b` and `quit` mean the same whatever the jams are called.
+- No other letter picks a jar when it's typed alone, as one character. That's only tested of a letter
+  whose accents are typed separately.
 - Any other answer picks a jar just when it fits that one and not the other. **Which answers fit a
-  jar is only tested,** including capitals, accents, invisible characters and the limit on a line.
+  jar, and that no longer one is taken for a single letter, are only tested.** That includes capitals,
+  accents, invisible characters and the limit on a line.
 - A jar's number never picks the other jar, and a name never decides between two jams whose names
   are exactly the same.
 - A new verdict always goes to the jar that you picked, whether by letter, number or name. A mistyped

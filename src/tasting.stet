@@ -151,11 +151,13 @@ fn parse_answer(line: [u8], first: Entry, second: Entry) -> Answer? {
   // A line that says a, b or quit means that, whatever the jams are called.
   claim if parse_keyword(line) is some(answer) { result == answer }
 
-  // Any other picks a jar just when it fits that one alone, and never quits.
+  // Any other but a single letter picks a jar just when it fits that one alone, and never quits.
   claim if line.utf8() is some(text) {
     seen = as_seen(text)
     if parse_keyword(seen) is some(answer) {
       result == answer
+    } else if is_single_letter(seen) {
+      result is none
     } else {
       (result == :first) == (first.fits(seen) and not second.fits(seen))
         and (result == :second) == (second.fits(seen) and not first.fits(seen))
@@ -183,6 +185,9 @@ fn parse_answer(line: [u8], first: Entry, second: Entry) -> Answer? {
   proof keyword_is_plain(line)
   typed = as_seen(try line.utf8())
   if parse_keyword(typed) is some(answer) { return answer }
+
+  // It could be a slip for the key beside it.
+  if is_single_letter(typed) { return none }
 
   match (first.fits(typed), second.fits(typed)) {
     (true, false) => :first
@@ -217,9 +222,22 @@ fn is_start_of(typed: Str, name: Str) -> Bool {
   rest = key.strip_prefix(unicode.name_key(typed)) else return false
 
   // Some accents stay apart from their letter in a key, and the answer mustn't stop between them.
-  drops_accent = rest.chars.first() is some(next) and unicode.category(next) == :nonspacing_mark
+  drops_accent = rest.chars.first() is some(next) and is_accent(next)
   rest.size < key.size and not drops_accent
 }
+
+// This doesn't go by the key, where one letter can become two, as ß does. A Korean syllable can be
+// typed in parts, which NFC joins.
+fn is_single_letter(typed: Str) -> Bool {
+  is_letter_with_accents(typed.char_list())
+    or is_letter_with_accents(unicode.nfc(typed).char_list())
+}
+
+fn is_letter_with_accents(chars: [Char]) -> Bool {
+  chars.first() is some(first) and unicode.is_letter(first) and chars[1..].all(is_accent)
+}
+
+fn is_accent(c: Char) -> Bool { unicode.category(c) == :nonspacing_mark }
 
 // A lone q doesn't quit, because it's next to a on the keyboard and quitting ends the sitting.
 fn parse_keyword(line: [u8]) -> Answer? {

@@ -56,7 +56,7 @@ test "capitals don't matter, nor how an accent is encoded" {
   (typed, name) = each(
     ("ÉGLAN", "églantine"),
     ("églan", "E\u{301}glantine"),
-    ("e\u{301}", "Églantine"),
+    ("e\u{301}g", "Églantine"),
     ("STRASSE", "Straße"),
     ("ΒΎΣ", "Βύσσινο"),
     ("İNC", "İncir"),
@@ -66,12 +66,14 @@ test "capitals don't matter, nor how an accent is encoded" {
 }
 
 test "an accent can't be left off, even from the answer's last letter" {
-  expect answer_to("e", "Elderberry", each("Églantine", "E\u{301}glantine")) == :first
-  expect answer_to("é", "Elderberry", "Églantine") == :second
+  expect answer_to("pe", "Pear", each("Pêche", "Pe\u{302}che")) == :first
+  expect answer_to("pê", "Pear", "Pêche") == :second
 
   // Unicode has no single character for these letters with their accents, in lower case.
   expect answer_to("\u{1ecd}", "\u{1ecc}\u{300}sàn", "Damson") is none
   expect answer_to("i", "İncir", "Damson") is none
+  expect answer_to("k\u{1ecd}", "K\u{1ecd}\u{300}sàn", "Damson") is none
+  expect answer_to("vi", "VİŞNE", "Damson") is none
 }
 
 // Each has its spellings, which all count as the same.
