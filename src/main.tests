@@ -717,6 +717,46 @@ test "a stray key is asked again, even if it's accented or is a whole name" with
   expect_same_as_letters(entries, typed, letters)
 }
 
+test "apostrophes, quotes and dashes that look alike match" with scenarios {
+  (entries, typed, letters) = each(
+    (
+      "Mrs Pell’s Plum\nMrs Pell's Fig\nDamson\n",
+      "mrs pell's\nmrs pell’s\nmrs pell's plum\nMRS PELL’S F\n",
+      "? ? a b",
+    ),
+    (
+      "“Best” Plum\n\"Best\" Fig\nPlum – Red\nPlum - Gold\n",
+      """
+        "best"
+        "best" p
+        plum -
+        plum — g
+        plum - gold
+        ‘best’
+        “best” plum
+        plum - r
+        ‘best’
+        "best" plum
+
+        """,
+      "? a ? b b ? ? a ? b",
+    ),
+  )
+
+  expect_same_as_letters(entries, typed, letters)
+}
+
+test "a name keeps its own apostrophe on the screen and in the record" with scenarios {
+  with_tool(() => {
+    write_file("entries", "Mrs Pell’s Plum\nMrs Pell's Fig\nDamson\n")
+    judged = run_command(keeping, input: "mrs pell's plum\nMRS PELL’S F\n")
+    places = "  1st  jar 1  Mrs Pell’s Plum\n  2nd  jar 2  Mrs Pell's Fig\n  3rd  jar 3  Damson\n"
+    expect judged.stdout.contains("  a) Mrs Pell’s Plum (jar 1)\n  b) Mrs Pell's Fig (jar 2)\n")
+    expect results_on(judged.stdout).starts_with(places)
+    expect run_command("standings sheet").stdout == "The standings after 2 tastings\n" + places
+  })
+}
+
 test "a judging by name carries on from its record" with scenarios {
   with_tool(() => {
     write_file("entries", four_entries)
