@@ -83,6 +83,9 @@ table Letter | small: Str | capital: Str | other: Str {
   one        | "1"        | "1"          | "1"
   two        | "2"        | "2"          | "2"
   space      | " "        | " "          | " "
+  apostrophe | "'"        | "‘"          | "’"
+  quote      | "\""       | "“"          | "”"
+  dash       | "-"        | "–"          | "—"
 }
 
 type Spelling = small | capital | other
@@ -129,6 +132,14 @@ test "answers match a plain model" (common: Spelled, first_end: Spelled, second_
         == if fits_first == fits_second { none } else if fits_first { :first } else { :second }
     }
   }
+}
+
+test "two spellings match just when they're of the same letter" {
+  (typed, written) = (each(Letter.all), each(Letter.all))
+  (answer, name) =
+    (text_of([(typed, each(Spelling.all))]), text_of([(written, each(Spelling.all))]))
+  expect answer_to("my{answer}j", "My{name}Jam", "Damson")
+    == if typed == written { :first } else { none }
 }
 
 // Joined files and pasted lists leave these in names.
