@@ -69,6 +69,10 @@ that aren't on offer play no part. `a`, `b` and `quit` keep their meanings whate
 called. Any other single letter is mistyped, even if it's accented or is a jam's whole name. So type
 `ap` for Apricot and `qu` for Quince.
 
+When an answer is compared with a name, these hold for both. Names on the screen and in the record
+stay as they are.
+- ‘ and ’ count as ', “ and ” count as ", and the dashes – and — count as -.
+
 **An answer that's typed twice counts for the next pair too,** before anyone has tasted it, and a
 verdict can't be taken back. So wait for each pair to be shown.
 

@@ -216,10 +216,25 @@ fn as_seen(text: Str) -> Text {
   unicode.trim(seen)
 }
 
-// Capitals don't matter, but accents do.
+// What an answer and a name are compared by. Capitals don't matter, but accents do. A word
+// processor's quotes and dashes count as the keyboard's.
+fn key_of(text: Str) -> Text {
+  var key = ""
+  for c in unicode.name_key(text).chars {
+    match c {
+      '‘' | '’' => key.add("'")
+      '“' | '”' => key.add("\"")
+      '–' | '—' => key.add("-")
+      else => key.push_char(c)
+    }
+  }
+
+  key
+}
+
 fn is_start_of(typed: Str, name: Str) -> Bool {
-  key = unicode.name_key(name)
-  rest = key.strip_prefix(unicode.name_key(typed)) else return false
+  key = key_of(name)
+  rest = key.strip_prefix(key_of(typed)) else return false
 
   // Some accents stay apart from their letter in a key, and the answer mustn't stop between them.
   drops_accent = rest.chars.first() is some(next) and is_accent(next)
