@@ -757,6 +757,15 @@ test "a name keeps its own apostrophe on the screen and in the record" with scen
   })
 }
 
+test "in Hindi and Thai, an answer may stop before a vowel sign or other mark" with scenarios {
+  (entries, typed, letters) = each(
+    ("जामुन\nजामफल\nआम\n", "जाम\nजामफ\nजाम\n", "? b b"),
+    ("มะม่วง\nมะขาม\nMûre\nMulberry\n", "ม\nมะ\nมะม\nmu\nมะม\nmur\nmû\n", "? ? a b a ? b"),
+  )
+
+  expect_same_as_letters(entries, typed, letters)
+}
+
 test "a judging by name carries on from its record" with scenarios {
   with_tool(() => {
     write_file("entries", four_entries)
