@@ -22,9 +22,9 @@ test "a lone q is mistyped, but two letters start a name" {
   expect answer_to("qu", "Damson", "Quince") == :second
 }
 
-// Every character of a general category, such as L for letters.
-fn chars_of(category: Str) -> List<Char> {
-  ranges = unicode.category_ranges(category) else panic("Unicode has that category")
+// Every character of a script or a general category, such as L for letters.
+fn chars_of(property: Str) -> List<Char> {
+  ranges = unicode.property_ranges(property) else panic("Unicode has that property")
   var chars = List<Char>()
   for range in ranges.chunks(2) {
     for code in range[0]..=range[1] {
@@ -74,6 +74,51 @@ test "an accent can't be left off, even from the answer's last letter" {
   expect answer_to("i", "İncir", "Damson") is none
   expect answer_to("k\u{1ecd}", "K\u{1ecd}\u{300}sàn", "Damson") is none
   expect answer_to("vi", "VİŞNE", "Damson") is none
+}
+
+// Those of South and Southeast Asia.
+const scripts_with_signs = """
+  Devanagari Bengali Gurmukhi Gujarati Oriya Tamil Telugu Kannada Malayalam Sinhala Thaana Tibetan
+  Meetei_Mayek Chakma Thai Lao Khmer Myanmar Tai_Tham Tagalog Javanese Balinese Sundanese
+  """
+
+test "in scripts like Hindi's and Thai, every mark is a letter of its own" {
+  script = chars_of(each(scripts_with_signs.words().map(word => copy word)))
+  letter = script.first_where(unicode.is_letter) else panic("a script has letters")
+  for mark in script {
+    if not unicode.category(mark).label.starts_with("M") { continue }
+    if unicode.is_default_ignorable(mark) { continue }
+
+    start = "{letter}{letter}"
+    expect answer_to(start, "{start}{mark}", "Damson") == :first
+    expect answer_to(start, "{start}{mark}", "{start}{letter}") is none
+    expect answer_to("{start}{mark}", "{start}{mark}", "{start}{letter}") == :first
+    expect answer_to("{letter}{mark}", "{letter}{mark}{letter}", "Damson") == :first
+    expect answer_to("{mark}", "{mark}{letter}", "Damson") is none
+  }
+
+  // That holds even where Unicode has one character for a letter and its mark.
+  for joined in script.filter(unicode.is_letter) {
+    [bare, _, ..] = unicode.nfd("{joined}").char_list() else continue
+    expect answer_to("{letter}{bare}", "{letter}{joined}", "Damson") == :first
+  }
+}
+
+test "in other scripts, a mark is an accent and stays with its letter" {
+  (letter, accent) = each(
+    ("q", "\u{302}"),
+    ("ω", "\u{304}"),
+    ("и", "\u{301}"),
+    ("и", "\u{483}"),
+    ("ת", "\u{5b8}"),
+    ("ت", "\u{64f}"),
+    ("か", "\u{3099}"),
+    ("か", "\u{309a}"),
+  )
+
+  expect answer_to("{letter}{letter}", "{letter}{letter}{accent}", "Damson") is none
+  expect answer_to("{letter}{accent}", "{letter}{accent}{letter}", "Damson") is none
+  expect answer_to("{letter}{accent}{letter}", "{letter}{accent}{letter}", "Damson") == :first
 }
 
 // Each has its spellings, which all count as the same.
