@@ -1,6 +1,9 @@
 # Notes
 
 ## Open questions
+- **Are Hebrew and Arabic like Hindi and Thai?** Here they aren't. Their vowel points, and Syriac's,
+  are still accents, so an answer can't stop just before one. So are the marks of Latin, Greek,
+  Cyrillic and Japanese. Any other script's own marks count as letters.
 - **Is a Chinese character or a Korean syllable a single letter?** Here it is, as Unicode has it, so
   a jam called 梅 is picked by `a`, `b` or its number. It can be a whole word, but being asked again
   costs less than a wrong verdict.

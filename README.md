@@ -72,6 +72,9 @@ called. Any other single letter is mistyped, even if it's accented or is a jam's
 When an answer is compared with a name, these hold for both. Names on the screen and in the record
 stay as they are.
 - ‘ and ’ count as ', “ and ” count as ", and the dashes – and — count as -.
+- In Hindi, Thai and scripts like them, a vowel sign or other mark is a letter of its own, so an
+  answer may stop just before one. `जाम` fits both जामुन and जामफल. An accent is part of its letter, so
+  `mu` doesn't fit Mûre.
 
 **An answer that's typed twice counts for the next pair too,** before anyone has tasted it, and a
 verdict can't be taken back. So wait for each pair to be shown.

@@ -225,6 +225,7 @@ fn key_of(text: Str) -> Text {
       '‘' | '’' => key.add("'")
       '“' | '”' => key.add("\"")
       '–' | '—' => key.add("-")
+      _ if has_sign(c) => key.add(unicode.nfd("{c}"))
       else => key.push_char(c)
     }
   }
@@ -241,18 +242,31 @@ fn is_start_of(typed: Str, name: Str) -> Bool {
   rest.size < key.size and not drops_accent
 }
 
-// This doesn't go by the key, where one letter can become two, as ß does. A Korean syllable can be
-// typed in parts, which NFC joins.
+// This doesn't go by the key, where one letter can become two, as ß does.
 fn is_single_letter(typed: Str) -> Bool {
-  is_letter_with_accents(typed.char_list())
-    or is_letter_with_accents(unicode.nfc(typed).char_list())
+  chars = typed.char_list()
+  first = chars.first() else return false
+  (unicode.is_letter(first) or is_sign(first))
+    and chars[1..].all(c => is_accent(c) or continues_korean_syllable(c))
 }
 
-fn is_letter_with_accents(chars: [Char]) -> Bool {
-  chars.first() is some(first) and unicode.is_letter(first) and chars[1..].all(is_accent)
+fn continues_korean_syllable(c: Char) -> Bool { c is '\u{1160}'..='\u{11ff}' }
+
+// A mark that's part of the letter before it. Latin, Greek and Japanese use the inherited ones.
+fn is_accent(c: Char) -> Bool {
+  unicode.category(c) == :nonspacing_mark
+    and unicode.script(c) is :inherited | :cyrillic | :hebrew | :arabic | :syriac
 }
 
-fn is_accent(c: Char) -> Bool { unicode.category(c) == :nonspacing_mark }
+// A mark that counts as a letter of its own, such as a vowel sign in Hindi or a tone mark in Thai.
+fn is_sign(c: Char) -> Bool {
+  unicode.category(c) is :nonspacing_mark | :spacing_mark and not is_accent(c)
+}
+
+// A few letters, such as ऱ, have a sign built in.
+fn has_sign(c: Char) -> Bool {
+  unicode.is_letter(c) and unicode.nfd("{c}").chars.any(is_sign)
+}
 
 // A lone q doesn't quit, because it's next to a on the keyboard and quitting ends the sitting.
 fn parse_keyword(line: [u8]) -> Answer? {
