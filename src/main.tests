@@ -766,6 +766,31 @@ test "in Hindi and Thai, an answer may stop before a vowel sign or other mark" w
   expect_same_as_letters(entries, typed, letters)
 }
 
+test "a pasted name answers to itself, and its old record still opens" with scenarios {
+  sheet = """
+    Jam judge record
+    jars: 4
+    jar 1: Damson
+    jar 2: Marrow
+    jar 3: \u{fffd}Plum
+    jar 4: Plum and Ginger
+    tasting 1: jar 1 beat jar 2
+
+    """
+
+  with_tool(() => {
+    write_file("entries", "Damson\nMarrow\n\u{200e}Plum\nPlum and Ginger\n")
+    write_file("sheet", sheet)
+    write_file("lettered", sheet)
+    by_letter = run_command("taste entries --record lettered", input: "?\n?\n?\na\nb\na\nb\n")
+    expect by_letter.exit_code == 0
+    expect results_on(by_letter.stdout).starts_with("  1st  jar 3  \u{fffd}Plum\n")
+    expect run_command(keeping, input: "plum\n\u{fffd}plum\n\u{fffd}\n3\nplum\nplum a\ndam\n")
+      == by_letter
+    expect read_file("sheet") == read_file("lettered")
+  })
+}
+
 test "a judging by name carries on from its record" with scenarios {
   with_tool(() => {
     write_file("entries", four_entries)
