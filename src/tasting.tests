@@ -1,3 +1,5 @@
+import ./entries
+
 // What a line means when jars 7 and 12 are on offer, under these names.
 fn answer_to(line: Str, first: Str, second: Str) -> Answer? {
   parse_answer(line, Entry { number: 7, name: first }, Entry { number: 12, name: second })
@@ -209,6 +211,37 @@ test "a name is matched as it looks on the screen" {
   name = each("\u{feff}Plum Jam", "\u{200b} Plum Jam", "Pl\u{ad}um Jam", "Plum\u{a0}Jam")
   expect answer_to(each("plum j", name), name, "Damson") == :first
   expect answer_to("plum jam", name, "Plum Jam with Ginger") is none
+}
+
+test "whatever can't be seen in an entry, and wherever it is, the name answers to itself" {
+  (before, after) = each(("", "Plum"), ("", " Plum"), ("Pl", "um"), ("Plum", ""), ("Plum ", ""))
+  for c in chars_of("Cc") + chars_of("Default_Ignorable_Code_Point") + ['\u{2028}', '\u{fffd}'] {
+    if c is '\t' | '\n' { continue }  // A tab shows as a space, and a line feed ends the entry.
+    name = entries.parse("{before}{c}{after}")[0]
+    for typed in ["plum", name] {
+      expect answer_to(typed, name, "Damson") == :first
+      expect answer_to(typed, name, "Plum and Ginger") is none
+    }
+  }
+}
+
+test "a replacement character never changes which names an answer fits" {
+  (typed, name) = each(
+    ("", "Plum"),
+    ("p", "Plum"),
+    ("a", "Apricot"),
+    ("e\u{301}", "Églantine"),
+    ("mu", "Mu\u{302}re"),
+    ("mu\u{302}", "Mûre"),
+    ("जाम", "जामुन"),
+  )
+
+  expected = if typed is "mu\u{302}" | "जाम" { some(Answer.second) } else { none }
+  gap = each("\u{fffd}", "\u{fffd}\u{fffd}")
+  spoiled_name = name.chars.map(c => "{gap}{c}").join("")
+  spoiled_answer = typed.chars.map(c => "{gap}{c}").join("") + " {gap}"
+  expect answer_to(spoiled_answer, "Damson", each(name, spoiled_name)) == expected
+  if typed != "a" { expect answer_to(typed, "Damson", spoiled_name) == expected }
 }
 
 test "no kind of space around an answer matters, or turns a letter into a name" {
