@@ -40,6 +40,8 @@
   shows as a space, and any other control character or direction mark as U+FFFD.
 - Answers and names are compared as they look. Invisible characters don't count, a no-break space is
   a space, and an accented letter is the same whether it's one character or two.
+- A U+FFFD is only left out when an answer is compared with a name. With one in it, an answer isn't
+  `a`, `b`, `quit` or a jar's number.
 - Capitals follow Unicode's default rules, so `STRASSE` fits Straße, but `incir` doesn't fit İncir.
 - A line of over 1,024 bytes, counting its ending, is mistyped. If a name on offer has over 256
   bytes, the limit is four times its size, so that it can be typed whole.

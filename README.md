@@ -75,6 +75,8 @@ stay as they are.
 - In Hindi, Thai and scripts like them, a vowel sign or other mark is a letter of its own, so an
   answer may stop just before one. `जाम` fits both जामुन and जामफल. An accent is part of its letter, so
   `mu` doesn't fit Mûre.
+- A � doesn't count. It's shown in place of a control character or a direction mark, which a pasted
+  name can have, so `plum` fits �Plum.
 
 **An answer that's typed twice counts for the next pair too,** before anyone has tasted it, and a
 verdict can't be taken back. So wait for each pair to be shown.

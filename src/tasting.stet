@@ -183,6 +183,7 @@ fn parse_answer(line: [u8], first: Entry, second: Entry) -> Answer? {
   }
 
   proof keyword_is_plain(line)
+  prove not unicode.is_letter('\u{fffd}')
   typed = as_seen(try line.utf8())
   if parse_keyword(typed) is some(answer) { return answer }
 
@@ -216,11 +217,17 @@ fn as_seen(text: Str) -> Text {
   unicode.trim(seen)
 }
 
+// The screen shows U+FFFD in place of a name's control characters and direction marks.
+fn without_replacements(text: Str) -> Text {
+  if not text.char_list().has('\u{fffd}') { return text }
+  unicode.trim(text.replace("\u{fffd}", ""))
+}
+
 // What an answer and a name are compared by. Capitals don't matter, but accents do. A word
 // processor's quotes and dashes count as the keyboard's.
 fn key_of(text: Str) -> Text {
   var key = ""
-  for c in unicode.name_key(text).chars {
+  for c in unicode.name_key(without_replacements(text)).chars {
     match c {
       '‘' | '’' => key.add("'")
       '“' | '”' => key.add("\"")
@@ -244,7 +251,7 @@ fn is_start_of(typed: Str, name: Str) -> Bool {
 
 // This doesn't go by the key, where one letter can become two, as ß does.
 fn is_single_letter(typed: Str) -> Bool {
-  chars = typed.char_list()
+  chars = without_replacements(typed).char_list()
   first = chars.first() else return false
   (unicode.is_letter(first) or is_sign(first))
     and chars[1..].all(c => is_accent(c) or continues_korean_syllable(c))
