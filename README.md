@@ -144,11 +144,11 @@ that list is put to the judge just once, and that the answer comes back unchange
 
 **Proved of your answers:**
 - `a`, `b` and `quit` mean the same whatever the jams are called.
-- No other letter picks a jar when it's typed alone, as one character. That's only tested of a letter
-  whose accents are typed separately.
-- Any other answer picks a jar just when it fits that one and not the other. **Which answers fit a
-  jar, and that no longer one is taken for a single letter, are only tested.** That includes capitals,
-  accents, invisible characters and the limit on a line.
+- No other letter picks a jar if it's the only character left once the line is tidied of spaces and
+  invisible characters. The tidying is only tested, and so is a letter with a separate accent or a �.
+- Any answer that isn't taken for a single letter picks a jar just when it fits that one and not the
+  other. **Which answers fit a jar is only tested,** including capitals, accents, marks, punctuation,
+  invisible characters and the limit on a line. So is that two letters aren't taken for one.
 - A jar's number never picks the other jar, and a name never decides between two jams whose names
   are exactly the same.
 - A new verdict always goes to the jar that you picked, whether by letter, number or name. A mistyped
@@ -196,6 +196,8 @@ the first ordering and judges each one.
 - The same rules on the screen, for generated mixes of answers and typos, with up to 14 jars.
 - Answers by name and number against the same answers by letter, on the screen and in the record, and
   on the screen for a thousand jars. Which answers fit, against a plain model on generated names.
+- Each of Unicode's letters as an answer, each mark of 23 scripts like Hindi's and Thai, and each
+  invisible or control character in an entry.
 - A judging with any mix of quits, kills and power cuts between tastings, against one sitting. A
   kill, a power cut or a failing disk during a small judging's file operations. Judges who start on
   the same record at once. A real kill and a real lock, with a thousand jars.

@@ -27,6 +27,13 @@ pub fn open(path: Path, names: [Text]) -> RecordFile {
 
   claim before io.Appender.sync(_) { record.parse returned _ }
 
+  // Later changes are measured against the very bytes that the verdicts were read from.
+  claim if succeeds {
+    last io.File.read_all returned found and result.contents == found
+  }
+
+  claim before record.parse(parsed, _) { last io.File.read_all returned found and parsed == found }
+
   var log = lock(path)
   if log.size == 0 {
     // Part of a heading would be refused for good, so it's saved whole. That makes a new file,
@@ -51,6 +58,7 @@ fn lock(path: Path) -> io.Appender {
 // safely on the disk. It fails with `changed` if anything else has changed the record.
 pub fn RecordFile.add(edit self, verdict: Verdict) {
   // Nothing is cut or added unless the file was just read, and held what this judging left in it.
+  claim never uses files except [files.read, io.Appender.cut_to, io.Appender.add, io.Appender.sync]
   claim before io.Appender.cut_to(_, _) {
     last io.File.read_all returned found and found == old @contents
   }
