@@ -7,6 +7,10 @@ test "a name can't control the terminal" {
   expect parse("Plum\u{1b}[2J\rPear") == ["Plum\u{fffd}[2J\u{fffd}Pear"]
 }
 
+test "a line with only a control character, such as Ctrl-Z, is a jar" {
+  expect parse("Damson\nQuince\n\u{1a}") == ["Damson", "Quince", "\u{fffd}"]
+}
+
 test "a list with no jams, or one that isn't UTF-8, is refused" {
   expect parse(each("", "\n \n")) fails :no_jams
   expect parse(['a', '\n', '\n', 0xff]) fails :not_utf8(3)

@@ -124,11 +124,27 @@ test "each question is on the screen before its answer is read" with scenarios {
 }
 
 test "a lone jar wins without a tasting" with scenarios {
+  (entries, name) =
+    each(("Damson", "Damson"), ("\u{feff}\r\n \u{200b}\n Victoria\tPlum ", "Victoria Plum"))
   with_tool(() => {
-    write_file("one", "Damson")
-    result = run_command("taste one")
-    expect result.exit_code == 0 and result.stdout.contains("The ranking\n  1st  jar 1  Damson\n\n")
-    expect not result.stdout.contains("Which is better?")
+    write_file("entries", entries)
+    expect run_command("taste entries") == CommandResult {
+      stdout: """
+        Welcome to the jam tent: 1 jar, and 0 tastings at most.
+        Take a spoonful from each jar of a pair, and type a or b for the better one.
+
+        The ranking
+          1st  jar 1  {name}
+
+                                                    tastings  spoonfuls
+        You had                                            0          0
+        Information-theoretic minimum (worst case)         0          0
+        Ford-Johnson's worst case                          0          0
+
+        That's exactly the minimum. No method could have promised you less jam.
+
+        """,
+    }
   })
 }
 
@@ -150,10 +166,12 @@ test "a line that only looks blank isn't a jar" with scenarios {
 test "a file that can't be used is refused before any tasting" with scenarios {
   with_tool(() => {
     write_file("empty", "\n")
+    write_file("blank", "\n \u{200b}\n\t\n")
     write_file("latin", concat(["Plum\nM", [u8(0xfb)], "re\n"]))
     for (file, message) in [
       ("missing", "\"missing\": no such file or folder"),
       ("empty", "the file lists no jams"),
+      ("blank", "the file lists no jams"),
       ("latin", "line 2 of the file isn't UTF-8"),
     ] {
       expect run_command("taste {file}")
@@ -831,4 +849,119 @@ test "a line may have 1,024 bytes, or more for a long name" with scenarios {
   )
 
   expect_same_as_letters(entries, typed, letters)
+}
+
+test "an answer is matched as it looks, whatever its spaces and invisible characters"
+    with scenarios {
+  expect_same_as_letters(
+    "Plum\u{a0}Jam\nPl\u{ad}um Rum\nStraße\n",
+    "plum\n\u{a0}plum j\u{200b}\nSTRASSE\n\u{a0}b\u{200b}\n",
+    "? a a b",
+  )
+}
+
+test "a Chinese character or Korean syllable is one letter, and a Hebrew point is an accent"
+    with scenarios {
+  expect_same_as_letters(
+    "梅\n딸기\nתות\u{5b8}\nFig\n",
+    "梅\n딸\n\u{1104}\u{1161}\u{11af}\n딸기\nתות\nתות\u{5b8}\n2\nfi\n",
+    "? ? ? b ? a a b",
+  )
+}
+
+test "a replacement character spoils a letter or a number, and a lone quote starts a name"
+    with scenarios {
+  expect_same_as_letters("“Best” Plum\nApricot\n", "\u{fffd}a\n\u{fffd}2\n\"\n", "? ? a")
+}
+
+test "a last answer with no line ending counts, even after the longest lines" with scenarios {
+  typed = "dam".pad_end(1024) + "\n" + "quince".pad_end(1023) + "\ndam"
+  expect_same_as_letters("Damson\nQuince\nMarrow\n", typed, "? b b")
+}
+
+// Twelve jars are the fewest that can take more tastings than the minimum.
+test "an unlucky judging goes over the minimum" with scenarios {
+  names: List<Text> = [
+    "Strawberry", "Raspberry", "Blackcurrant", "Gooseberry", "Damson", "Victoria Plum", "Apricot",
+    "Quince", "Greengage", "Bramble", "Hedgerow", "Cherry",
+  ]
+
+  // The jars that are offered as a and as b, tasting by tasting.
+  firsts = [
+    1, 3, 5, 7, 9, 11, 1, 5, 9, 1, 12, 12, 4, 4, 9, 9, 8, 8, 10, 10, 11, 11, 11, 6, 6, 6, 2, 2, 2,
+    2,
+  ]
+  seconds = [
+    2, 4, 6, 8, 10, 12, 4, 7, 12, 5, 5, 1, 5, 7, 7, 4, 4, 3, 3, 8, 4, 7, 9, 4, 10, 3, 6, 11, 5, 7,
+  ]
+
+  var questions = ""
+  for i, a in firsts {
+    b = seconds[i]
+    questions.add(question(i + 1, 30, "{names[a - 1]} (jar {a})", "{names[b - 1]} (jar {b})"))
+  }
+
+  results = """
+
+    The ranking
+       1st  jar 1   Strawberry
+       2nd  jar 12  Cherry
+       3rd  jar 5   Damson
+       4th  jar 2   Raspberry
+       5th  jar 7   Apricot
+       6th  jar 11  Hedgerow
+       7th  jar 9   Greengage
+       8th  jar 4   Gooseberry
+       9th  jar 6   Victoria Plum
+      10th  jar 3   Blackcurrant
+      11th  jar 10  Bramble
+      12th  jar 8   Quince
+
+                                                tastings  spoonfuls
+    You had                                           30         60
+    Information-theoretic minimum (worst case)        29         58
+    Ford-Johnson's worst case                         30         60
+
+    That's 2 spoonfuls over the minimum. Have a cup of tea.
+
+    """
+
+  answers = "abaaabaabaabbbbabbbaababaaaaba".chars.map(letter => "{letter}\n").join("")
+  with_tool(() => {
+    write_file("entries", names.join("\n") + "\n")
+    expect run_command("taste entries", input: answers)
+      == CommandResult { stdout: welcome(12, 30) + questions + results }
+  })
+}
+
+test "check counts the lucky orderings of six jars" with scenarios {
+  with_tool(() => {
+    expect run_command("check --jars 6") == CommandResult {
+      stdout: """
+        Judged 720 tables of 6 jars. Every ranking was right.
+
+                                                    tastings  spoonfuls
+        Fewest                                             8         16
+        Average                                         9.60      19.20
+        Most                                              10         20
+        Information-theoretic minimum (worst case)        10         20
+        Ford-Johnson's worst case                         10         20
+
+        Luck brought 272 tables in under the minimum.
+
+        """,
+    }
+  })
+}
+
+test "a record is refused once an invisible character has left the entries" with scenarios {
+  with_tool(() => {
+    write_file("entries", "Damson\n\u{feff}Quince\n")
+    expect run_command(keeping).stderr == left_before(1)
+
+    write_file("entries", "Damson\nQuince\n")
+    reason = "gives a different name from the entries, where jar 2 is Quince"
+    expect run_command(keeping)
+      == CommandResult { exit_code: 2, stderr: "jam-judge: line 4 of the record {reason}\n" }
+  })
 }
