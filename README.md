@@ -219,4 +219,4 @@ The algorithm is in src/merge_insertion.stet and src/search.stet, and the bounds
 src/bounds.stet. The rules are the claims on `Ranker.rank` and in src/scorecard.stet, and the lemmas
 behind them are in src/proofs/. A record's text is in src/record.stet, its file is in
 src/record_file.stet, and the standings are in src/standings.stet. Answers are read in
-src/tasting.stet. `stet prove --list-claims` lists every claim.
+src/answers.stet. `stet prove --list-claims` lists every claim.

@@ -2,7 +2,7 @@ import ./entries
 
 // What a line means when jars 7 and 12 are on offer, under these names.
 fn answer_to(line: Str, first: Str, second: Str) -> Answer? {
-  parse_answer(line, Entry { number: 7, name: first }, Entry { number: 12, name: second })
+  parse(line, Entry { number: 7, name: first }, Entry { number: 12, name: second })
 }
 
 test "a number has to be whole and plain, and on offer" {
@@ -186,7 +186,7 @@ test "answers match a plain model" (common: Spelled, first_end: Spelled, second_
       typed = source[..size].map(((letter, _)) => (letter, Spelling.all[size % 3]))
       fits_first = plainly_fits(typed, [:two], first)
       fits_second = plainly_fits(typed, [:one, :two], second)
-      answer = parse_answer(
+      answer = parse(
         text_of(typed),
         Entry { number: 2, name: text_of(first) },
         Entry { number: 12, name: text_of(second) },
