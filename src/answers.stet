@@ -1,6 +1,6 @@
 // What a typed line means, when two jars are on offer.
 import unicode
-import ./spelling { as_seen, is_single_letter, is_start_of }
+import ./spelling { Seen, as_seen }
 
 pub type Answer = first | second | quit
 
@@ -18,14 +18,14 @@ pub fn max_bytes(first: Entry, second: Entry) -> Size {
 // Returns none for a mistyped answer, which includes one that fits both jars.
 pub fn parse(line: [u8], first: Entry, second: Entry) -> Answer? {
   // A line that says a, b or quit means that, whatever the jams are called.
-  claim if parse_keyword(line) is some(answer) { result == answer }
+  claim if keyword_in(line.trim()) is some(answer) { result == answer }
 
   // Any other but a single letter picks a jar just when it fits that one alone, and never quits.
   claim if line.utf8() is some(text) {
     seen = as_seen(text)
     if parse_keyword(seen) is some(answer) {
       result == answer
-    } else if is_single_letter(seen) {
+    } else if seen.is_single_letter() {
       result is none
     } else {
       (result == :first) == (first.fits(seen) and not second.fits(seen))
@@ -37,28 +37,28 @@ pub fn parse(line: [u8], first: Entry, second: Entry) -> Answer? {
   }
 
   // One stray key can't pick a jar by its name.
-  claim if line.utf8() is some(text) and as_seen(text).char_list() is [c] and unicode.is_letter(c) {
-    result == parse_keyword(as_seen(text))
+  claim if line.utf8() is some(text) {
+    seen = as_seen(text)
+    if seen.text.char_list() is [c] and unicode.is_letter(c) { result == parse_keyword(seen) }
   }
 
   // However the jams are named, a jar's number never counts for its rival.
-  claim if line.utf8() is some(text) and as_seen(text) == "{first.number}" { result != :second }
-
-  claim if line.utf8() is some(text) and as_seen(text) == "{second.number}" { result != :first }
+  claim if is_number_of(line, first) { result != :second }
+  claim if is_number_of(line, second) { result != :first }
 
   // Nor can names decide between two jams that share one.
   claim if first.name == second.name and result is not none and line.utf8() is some(text) {
-    seen = as_seen(text)
-    parse_keyword(seen) is not none or seen == "{first.number}" or seen == "{second.number}"
+    parse_keyword(as_seen(text)) is not none
+      or is_number_of(line, first)
+      or is_number_of(line, second)
   }
 
   proof keyword_is_plain(line)
-  prove not unicode.is_letter('\u{fffd}')
   typed = as_seen(try line.utf8())
   if parse_keyword(typed) is some(answer) { return answer }
 
   // It could be a slip for the key beside it.
-  if is_single_letter(typed) { return none }
+  if typed.is_single_letter() { return none }
 
   match (first.fits(typed), second.fits(typed)) {
     (true, false) => :first
@@ -67,19 +67,11 @@ pub fn parse(line: [u8], first: Entry, second: Entry) -> Answer? {
   }
 }
 
-fn Entry.fits(self, typed: Str) -> Bool {
-  typed == "{@number}" or is_start_of(typed, as_seen(@name))
-}
-
 // A lone q doesn't quit, because it's next to a on the keyboard and quitting ends the sitting.
-fn parse_keyword(line: [u8]) -> Answer? {
-  spec typed = line.trim()
-  claim (result == :first) == (typed == "a" or typed == "A")
-  claim (result == :second) == (typed == "b" or typed == "B")
-  claim (result == :quit) == typed.equals_no_case_ascii("quit")
+fn parse_keyword(typed: Seen) -> Answer? {
+  claim result == keyword_in(typed.text)
 
-  word = line.trim().lower_ascii()
-  match try word.utf8() {
+  match typed.text.lower_ascii() {
     "a" => :first
     "b" => :second
     "quit" => :quit
@@ -87,10 +79,24 @@ fn parse_keyword(line: [u8]) -> Answer? {
   }
 }
 
+fn Entry.fits(self, typed: Seen) -> Bool {
+  typed.text == "{@number}" or typed.is_start_of(as_seen(@name))
+}
+
+spec fn keyword_in(word: [u8]) -> Answer? {
+  if word == "a" or word == "A" { return :first }
+  if word == "b" or word == "B" { return :second }
+  if word.equals_no_case_ascii("quit") { :quit } else { none }
+}
+
+spec fn is_number_of(line: [u8], entry: Entry) -> Bool {
+  line.utf8() is some(text) and as_seen(text).text == "{entry.number}"
+}
+
 // Leaving out what can't be seen changes no line that already says a, b or quit.
 proof fn keyword_is_plain(line: [u8]) {
-  claim if parse_keyword(line) is not none { line.is_ascii() }
-  claim if parse_keyword(line) is not none {
+  claim if keyword_in(line.trim()) is not none { line.is_ascii() }
+  claim if keyword_in(line.trim()) is not none {
     line.utf8() is some(text) and unicode.trim(text).bytes == line.trim()
   }
 }

@@ -1,10 +1,25 @@
 // How an answer is compared with a jam's name, in any of Unicode's scripts.
+//
+// Text is tidied in three steps, and each form has its own type:
+// 1. Seen is what a steward can see. Keywords and jars' numbers are read from this.
+// 2. Legible also leaves out each U+FFFD. Letters are counted in this.
+// 3. Folded also has just one spelling for each letter. Names are matched in this.
 import unicode
 
-// Leaves out what a steward can't see: invisible characters, the kind of each space, and the spaces
-// at either end.
-pub fn as_seen(text: Str) -> Text {
-  claim if text.is_ascii() { result == unicode.trim(text) }
+// Text with no invisible characters, only one kind of space, and no space at either end.
+pub type Seen { pub readonly text: Text }
+
+// Seen text with no replacement characters.
+type Legible { text: Text }
+
+// Legible text in lower case, with the keyboard's quotes and dashes. It keeps its accents.
+type Folded { text: Text }
+
+// The screen shows this in place of a name's control characters and direction marks.
+const replacement = '\u{fffd}'
+
+pub fn as_seen(text: Str) -> Seen {
+  claim if text.is_ascii() { result.text == unicode.trim(text) }
 
   var seen = ""
   for c in text.chars {
@@ -14,50 +29,60 @@ pub fn as_seen(text: Str) -> Text {
     seen.push_char(if unicode.category(c) == :space_separator { ' ' } else { c })
   }
 
-  unicode.trim(seen)
+  Seen { text: unicode.trim(seen) }
 }
 
-// The screen shows U+FFFD in place of a name's control characters and direction marks.
-fn without_replacements(text: Str) -> Text {
-  if not text.char_list().has('\u{fffd}') { return text }
-  unicode.trim(text.replace("\u{fffd}", ""))
+fn Seen.legible(self) -> Legible {
+  // The last line would give the same text, but the proof of is_single_letter can't follow it.
+  if not @text.char_list().has(replacement) { return Legible { text: @text } }
+  Legible { text: unicode.trim(@text.replace("{replacement}", "")) }
 }
 
-// What an answer and a name are compared by. Capitals don't matter, but accents do. A word
-// processor's quotes and dashes count as the keyboard's.
-fn key_of(text: Str) -> Text {
-  var key = ""
-  for c in unicode.name_key(without_replacements(text)).chars {
+fn Legible.folded(self) -> Folded {
+  var text = ""
+  for c in unicode.name_key(@text).chars {
     match c {
-      '‘' | '’' => key.add("'")
-      '“' | '”' => key.add("\"")
-      '–' | '—' => key.add("-")
-      _ if has_sign(c) => key.add(unicode.nfd("{c}"))
-      else => key.push_char(c)
+      '‘' | '’' => text.add("'")
+      '“' | '”' => text.add("\"")
+      '–' | '—' => text.add("-")
+      _ if has_sign(c) => text.add(unicode.nfd("{c}"))  // An answer may stop before the sign.
+      else => text.push_char(c)
     }
   }
 
-  key
+  Folded { text }
 }
 
-pub fn is_start_of(typed: Str, name: Str) -> Bool {
-  key = key_of(name)
-  rest = key.strip_prefix(key_of(typed)) else return false
-
-  // Some accents stay apart from their letter in a key, and the answer mustn't stop between them.
-  drops_accent = rest.chars.first() is some(next) and is_accent(next)
-  rest.size < key.size and not drops_accent
+// Returns true if this is all of the name, or one or more whole letters from its start.
+pub fn Seen.is_start_of(self, name: Seen) -> Bool {
+  @legible().folded().is_start_of(name.legible().folded())
 }
 
-// This doesn't go by the key, where one letter can become two, as ß does.
-pub fn is_single_letter(typed: Str) -> Bool {
-  chars = without_replacements(typed).char_list()
+fn Folded.is_start_of(self, name: Folded) -> Bool {
+  if @text.is_empty() { return false }
+  rest = name.text.strip_prefix(@text) else return false
+
+  // Some accents stay apart from their letter, and the answer mustn't stop between the two.
+  not (rest.chars.first() is some(next) and is_accent(next))
+}
+
+// This doesn't go by the folded text, where one letter can become two, as ß does.
+pub fn Seen.is_single_letter(self) -> Bool {
+  claim if @text.char_list() is [c] and unicode.is_letter(c) { result }
+
+  chars = @legible().text.char_list()
   first = chars.first() else return false
   (unicode.is_letter(first) or is_sign(first))
     and chars[1..].all(c => is_accent(c) or continues_korean_syllable(c))
 }
 
-fn continues_korean_syllable(c: Char) -> Bool { c is '\u{1160}'..='\u{11ff}' }
+// A syllable such as 딸 can also be encoded in parts, which are a consonant, a vowel and perhaps a
+// final consonant. The ranges are from Unicode's block of those parts, Hangul Jamo.
+fn continues_korean_syllable(c: Char) -> Bool {
+  is_vowel = c is '\u{1160}'..='\u{11a7}'
+  is_final_consonant = c is '\u{11a8}'..='\u{11ff}'
+  is_vowel or is_final_consonant
+}
 
 // A mark that's part of the letter before it. Latin, Greek and Japanese use the inherited ones.
 fn is_accent(c: Char) -> Bool {
