@@ -88,7 +88,7 @@ fn main() -> u8 {
         advice: LogLine = if left.can_carry_on { "; run the same command to carry on" } else { "" }
         io.report(
           1,
-          "jam-judge: the judge left before tasting {left.tastings + 1}, so there's no ranking{advice}",
+          "jam-judge: the judge left before tasting {left.before_tasting}, so there's no ranking{advice}",
         )
       }
       entries.Problem(:no_jams) => io.report(2, "jam-judge: the file lists no jams")
