@@ -2,7 +2,7 @@
 import ./bounds { JarCount }
 import ./entries
 import ./merge_insertion { Ranker }
-import ./scorecard { Jar, Pair, Verdict }
+import ./scorecard { Jar, Pair, Verdict, number_of }
 
 const title = "Jam judge record"
 
@@ -20,13 +20,13 @@ pub data Damage { line: Int, reason: Text }
 
 pub fn heading(names: [Text]) -> Text {
   var text = "{title}\njars: {names.size}\n"
-  for i, name in names { text.add("jar {i + 1}: {name}\n") }
+  for i, name in names { text.add("jar {number_of(Jar(i))}: {name}\n") }
   text
 }
 
 // This doesn't include the line's ending.
 pub fn verdict_line(tasting: Int, verdict: Verdict) -> Text {
-  "tasting {tasting}: jar {Int(verdict.better) + 1} beat jar {Int(verdict.worse) + 1}"
+  "tasting {tasting}: jar {number_of(verdict.better)} beat jar {number_of(verdict.worse)}"
 }
 
 // Reads a record, whose jars have to be the `expected` ones if those are given.
@@ -61,10 +61,11 @@ fn read_heading(edit lines: Lines, expected: [Text]?) -> List<Text> {
 
   var names = List<Text>()
   for i in 0..jars {
-    line = lines.next_of_heading("jar {i + 1}: NAME")
-    name = read_name(line, i + 1)
+    number = number_of(Jar(i))
+    line = lines.next_of_heading("jar {number}: NAME")
+    name = read_name(line, number)
     if expected is some(listed) and name != listed[i] {
-      fail line.damage("gives a different name from the entries, where jar {i + 1} is {listed[i]}")
+      fail line.damage("gives a different name from the entries, where jar {number} is {listed[i]}")
     }
 
     names.push(name)
@@ -92,8 +93,7 @@ fn read_verdict(line: Line, tasting: Int, pair: Pair) -> Verdict {
   fail line.damage(match parse_tasting_number(line.bytes) {
     none => "should be \"tasting {tasting}: jar NUMBER beat jar NUMBER\""
     some(number) if number != tasting => "is numbered out of turn, and should be tasting {tasting}"
-    some(_) =>
-      "has the wrong pair, and should have jars {Int(pair.first) + 1} and {Int(pair.second) + 1}"
+    some(_) => "has the wrong pair, and should have jars {number_of(pair.first)} and {number_of(pair.second)}"
   })
 }
 

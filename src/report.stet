@@ -1,7 +1,7 @@
 // What's printed of a judging: its results, or its standings so far.
 import unicode
 import ./bounds { JarCount, factorial, known_worst_case, log2_up }
-import ./scorecard { Jar }
+import ./scorecard { Jar, number_of }
 import ./simulation { Tally }
 import ./standings { Standing }
 
@@ -35,7 +35,7 @@ pub fn so_far(names: [Text], places: [Standing], tastings: Int) -> Text {
 fn place_table(names: [Text], rows: [Standing]) -> Text {
   cells = rows.map(Standing { best, worst, jar } => {
     span = if best == worst { ordinal(best) } else { "{ordinal(best)} to {ordinal(worst)}" }
-    row: List<Text> = ["  {span}", "jar {Int(jar) + 1}", names[jar]]
+    row: List<Text> = ["  {span}", "jar {number_of(jar)}", names[jar]]
     row
   })
 

@@ -5,6 +5,9 @@ must only panic explicitly
 // A jar's position among the entries, from 0.
 pub type Jar = u32
 
+// The jar's number on the screen and in a record, from 1.
+pub fn number_of(jar: Jar) -> Int { Int(jar) + 1 }
+
 pub type Pair { pub readonly first: Jar, pub readonly second: Jar }
 
 // One tasting, as the judge saw it.

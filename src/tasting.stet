@@ -5,7 +5,7 @@ import ./bounds { JarCount }
 import ./merge_insertion { Ranker }
 import ./record_file { RecordFile }
 import ./report
-import ./scorecard { Jar, Pair, Verdict }
+import ./scorecard { Jar, Pair, Verdict, number_of }
 
 // The judge quit, or the input ended, with the ranking unfinished.
 pub data JudgeLeft { before_tasting: Int, can_carry_on: Bool }
@@ -112,7 +112,7 @@ fn offer(tasting: Tasting, names: [Text]) -> Answer {
   ask(first, second)
 }
 
-fn entry(names: [Text], jar: Jar) -> Entry { Entry { number: Int(jar) + 1, name: names[jar] } }
+fn entry(names: [Text], jar: Jar) -> Entry { Entry { number: number_of(jar), name: names[jar] } }
 
 // Asks until there's an answer. The end of the input counts as quitting.
 fn ask(first: Entry, second: Entry) -> Answer {
