@@ -12,7 +12,7 @@ pub type Record {
   // One of the rankings that agree with the verdicts, with the best jar first.
   pub readonly possible_ranking: List<Jar>,
   // How many bytes count. Any after these are a line that a crash cut off.
-  pub readonly size: Size,
+  pub readonly counted_bytes: Size,
 }
 
 // The first line that's wrong or missing. The reason completes "line 4 of the record".
@@ -45,7 +45,7 @@ pub fn parse(contents: [u8], expected: [Text]? = none) -> Record {
   })
 
   if lines.next() is some(line) { fail line.damage("comes after the last tasting") }
-  Record { names, verdicts, possible_ranking: ranker.ranking, size: lines.end }
+  Record { names, verdicts, possible_ranking: ranker.ranking, counted_bytes: lines.counted_bytes }
 }
 
 fn read_heading(edit lines: Lines, expected: [Text]?) -> List<Text> {
@@ -112,17 +112,18 @@ fn parse_number(digits: [u8]) -> Size? {
   if digits.starts_with("0") { none } else { digits.parse_size_clamped() }
 }
 
-// Goes through the lines that have an ending. `end` is where the latest of them ends.
-type Lines { contents: [u8], end: Size = 0, count: Int = 0 }
+// Goes through the lines that have an ending. It counts those so far, and their bytes.
+type Lines { contents: [u8], counted_bytes: Size = 0, count: Int = 0 }
 
 type Line { number: Int, bytes: List<u8> }
 
 fn Line.damage(self, reason: Str) -> Damage { Damage { line: @number, reason } }
 
 fn Lines.next(edit self) -> Line? {
-  size = try @contents[@end..].find('\n')
-  line = Line { number: @count + 1, bytes: @contents[@end..@end + size] }
-  @end += size + 1
+  rest = @contents[@counted_bytes..]
+  size = try rest.find('\n')
+  line = Line { number: @count + 1, bytes: rest[..size] }
+  @counted_bytes += size + 1
   @count += 1
   line
 }
@@ -130,6 +131,6 @@ fn Lines.next(edit self) -> Line? {
 // A heading is saved all at once, so no crash explains one that stops short.
 fn Lines.next_of_heading(edit self, form: Str) -> Line {
   if @next() is some(line) { return line }
-  problem = if @end == @contents.size { "is missing" } else { "has no ending" }
+  problem = if @counted_bytes == @contents.size { "is missing" } else { "has no ending" }
   fail Damage { line: @count + 1, reason: "{problem}, and should be \"{form}\"" }
 }

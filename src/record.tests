@@ -40,7 +40,7 @@ test "a judging reads back from wherever it stopped" (size: u8, seed: u64) {
     text = heading(jams) + text_of(List.filled_by(count, i => verdict_line(i + 1, verdicts[i])))
     record = parse(text, jams)
     expect record.names == jams and record.verdicts == verdicts[..count]
-    expect record.size == text.size
+    expect record.counted_bytes == text.size
     if count == verdicts.size { expect record.possible_ranking == ranker.ranking }
   }
 }
@@ -55,7 +55,7 @@ test "after the jars, a last line with no ending doesn't count" {
   whole = text_of(finished[..5 + count])
   for tail in [concat([finished[5]]), concat([finished[6]]), concat(["tast"]), [0, 0xff, '\r']] {
     record = parse(concat([whole, tail]), names)
-    expect record.verdicts.size == count and record.size == whole.size
+    expect record.verdicts.size == count and record.counted_bytes == whole.size
   }
 }
 
@@ -130,5 +130,5 @@ test "a record with any byte changed is refused by that line, or is just what wo
   }
 
   lines = List.filled_by(record.verdicts.size, i => verdict_line(i + 1, record.verdicts[i]))
-  expect (heading(names) + text_of(lines)).bytes == contents[..record.size]
+  expect (heading(names) + text_of(lines)).bytes == contents[..record.counted_bytes]
 }

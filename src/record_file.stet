@@ -13,8 +13,8 @@ pub type RecordFile {
   log: io.Appender,
   // All that the file should hold, including any line that was cut off.
   contents: List<u8>,
-  // Where the last whole line ends.
-  end: Size,
+  // How many of those bytes count, as in a Record.
+  counted_bytes: Size,
 }
 
 // Opens the record of these jars, and starts it if it's missing or empty.
@@ -47,7 +47,7 @@ pub fn open(path: Path, names: [Text]) -> RecordFile {
 
   // The last sitting may have been killed between writing a verdict and syncing it.
   log.sync()
-  RecordFile { verdicts: found.verdicts, log, contents, end: found.size }
+  RecordFile { verdicts: found.verdicts, log, contents, counted_bytes: found.counted_bytes }
 }
 
 fn lock(path: Path) -> io.Appender {
@@ -67,13 +67,16 @@ pub fn RecordFile.add(edit self, verdict: Verdict) {
     last io.File.read_all returned found and found == old @contents
   }
 
-  claim before io.Appender.cut_to(_, size) { size == old @end }
-  claim if succeeds { @end == @log.size and @log.synced_size == @log.size }
+  claim before io.Appender.cut_to(_, size) { size == old @counted_bytes }
+  claim if succeeds {
+    @counted_bytes == @log.size and @log.synced_size == @log.size
+  }
+
   claim if succeeds {
     line = record.verdict_line(@verdicts.size, verdict).bytes + ['\n']
     @verdicts == old @verdicts + [verdict]
-      and @contents == (old @contents).first_items(old @end) + line
-      and @end == old @end + line.size
+      and @contents == (old @contents).first_items(old @counted_bytes) + line
+      and @counted_bytes == old @counted_bytes + line.size
       and @log.added.size >= line.size
       and @log.added[@log.added.size - line.size..] == line
   }
@@ -81,7 +84,7 @@ pub fn RecordFile.add(edit self, verdict: Verdict) {
   // The appender notices a file that's moved or resized, but not one that's written over. A copy
   // can keep the file's time too, so only its bytes will tell.
   if @log.file.read_all() != @contents { fail @log.file.error(:changed) }
-  @log.cut_to(@end)
+  @log.cut_to(@counted_bytes)
 
   // A power cut can keep the end of a write and lose its start. So the ending, which makes the line
   // count, waits until the rest is safe.
@@ -91,8 +94,8 @@ pub fn RecordFile.add(edit self, verdict: Verdict) {
   @log.add("\n")
   @log.sync()
 
-  @contents.truncate(@end)
+  @contents.truncate(@counted_bytes)
   @contents.extend(text + "\n")
-  @end = @log.size
+  @counted_bytes = @log.size
   @verdicts.push(verdict)
 }
