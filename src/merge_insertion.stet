@@ -129,7 +129,7 @@ fn sort<E>(
   }
 
   claim card.tastings + Int(fails) <= old card.tastings + known_worst_case(jars.size)
-  claim card.unrecorded_since(old card) == Int(fails)
+  claim card.unscored_since(old card) == Int(fails)
 
   if jars.size < 2 { return }
 
@@ -175,10 +175,10 @@ inline fn pair_up<E>(
   }
 
   claim card.tastings + Int(fails) <= old card.tastings + jars.size / 2
-  claim card.unrecorded_since(old card) == Int(fails)
+  claim card.unscored_since(old card) == Int(fails)
 
   for i in 0..jars.size / 2 {
-    invariant card.unrecorded_since(old card) == 0
+    invariant card.unscored_since(old card) == 0
 
     // Gathering the winners never overwrites a jar that's still to be paired.
     invariant jars[i..] == (old jars)[i..]
@@ -224,7 +224,7 @@ fn place_losers<E>(
   claim if succeeds { has_only_tasted(winners + losers, old card, card) }
 
   claim card.tastings + Int(fails) <= old card.tastings + placing_cost(losers.size)
-  claim card.unrecorded_since(old card) == Int(fails)
+  claim card.unscored_since(old card) == Int(fails)
 
   // The worst winner's partner belongs at the bottom, which costs no tasting.
   insert(edit chain[..winners.size + 1], 0, losers[0])
@@ -234,7 +234,7 @@ fn place_losers<E>(
   while batch_start < losers.size {
     spec placed = min(batch_start, losers.size)
 
-    invariant card.unrecorded_since(old card) == 0
+    invariant card.unscored_since(old card) == 0
     invariant card.tastings <= old card.tastings + placing_cost(placed)
     invariant is_batch(batch_start, batch_end) and size == winners.size + placed
     invariant round.has_placed(chain[..size], card, placed, placed, placed)
@@ -246,7 +246,7 @@ fn place_losers<E>(
     // it has the earlier winners below it, and the losers from the earlier batches.
     var ceiling = (end - 1) + batch_start
     for i in reverse batch_start..end {
-      invariant card.unrecorded_since(old card) == 0
+      invariant card.unscored_since(old card) == 0
       invariant card.tastings
         <= old card.tastings + placing_cost(batch_start) + placing_cost(end) - placing_cost(i)
 

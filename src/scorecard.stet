@@ -1,5 +1,5 @@
-// The record of one table's tastings. The judge can only be offered a Pair, and only `taste` makes
-// one, so each tasting is recorded on a card.
+// The ranker's own list of a table's tastings. The judge can only be offered a Pair, and only
+// `taste` makes one, so each tasting is scored on a card.
 must only panic explicitly
 
 // A jar's position among the entries, from 0.
@@ -65,7 +65,7 @@ pub spec fn Scorecard.keeps(self, earlier: Scorecard) -> Bool {
 
 // How many of a function's tastings haven't been added to this card. That should only be one that
 // the judge left unanswered.
-pub spec fn Scorecard.unrecorded_since(self, earlier: Scorecard) -> Int {
+pub spec fn Scorecard.unscored_since(self, earlier: Scorecard) -> Int {
   Scorecard.taste.calls.size - (@tastings - earlier.tastings)
 }
 

@@ -18,12 +18,12 @@ pub inline fn find_place<E>(
 
   // It takes no more tastings than any search has to allow for.
   claim card.tastings + Int(fails) <= old card.tastings + chain.size.bit_width()
-  claim card.unrecorded_since(old card) == Int(fails)
+  claim card.unscored_since(old card) == Int(fails)
 
   var low: Size = 0, high = chain.size
   while low < high {
     invariant is_narrowed(jar, chain, low, high, old card, card)
-    invariant card.unrecorded_since(old card) == 0
+    invariant card.unscored_since(old card) == 0
     invariant card.tastings + (high - low).bit_width() <= old card.tastings + chain.size.bit_width()
 
     position = low + probe(high - low)
