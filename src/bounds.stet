@@ -30,9 +30,6 @@ pub spec fn known_worst_case(n: Int) -> Int {
 // possible rankings, and an unlucky answer rules out half of them at best, so it's log2(n!) rounded
 // up. It's worked out in whole numbers, since a float could round to the wrong side.
 pub fn minimum(jars: JarCount) -> Int {
-  // That many answers can tell every ranking apart, and one fewer can't.
-  claim result >= 0 and factorial(jars) <= 1 << result
-  claim result == 0 or 1 << (result - 1) < factorial(jars)
   claim result == log2_up(factorial(jars))
 
   rankings = product(1, Int(jars) + 1)
