@@ -1,4 +1,5 @@
 import ./entries
+import ./helpers { chars_of }
 
 // What a line means when jars 7 and 12 are on offer, under these names.
 fn answer_to(line: Str, first: Str, second: Str) -> Answer? {
@@ -22,19 +23,6 @@ test "a, b and quit mean the same whatever the jams are called" {
 test "a lone q is mistyped, but two letters start a name" {
   expect answer_to("q", "Damson", each("Quince", "Q", "Marrow")) is none
   expect answer_to("qu", "Damson", "Quince") == :second
-}
-
-// Every character of a script or a general category, such as L for letters.
-fn chars_of(property: Str) -> List<Char> {
-  ranges = unicode.property_ranges(property) else panic("Unicode has that property")
-  var chars = List<Char>()
-  for range in ranges.chunks(2) {
-    for code in range[0]..=range[1] {
-      chars.push(Char.of(u32(code)) else panic("these ranges only hold characters"))
-    }
-  }
-
-  chars
 }
 
 const scripts_with_accents: List<unicode.Script> = [

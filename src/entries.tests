@@ -1,3 +1,5 @@
+import ./helpers { chars_of }
+
 test "blank lines and the space around a name are dropped" {
   expect parse("\u{feff}Damson\r\n\n  Mûre\tsauvage \n \t\nDamson")
     == ["Damson", "Mûre sauvage", "Damson"]
@@ -17,13 +19,8 @@ test "a list with no jams, or one that isn't UTF-8, is refused" {
 }
 
 test "no space or invisible character of Unicode's makes a jar" {
-  property = each("White_Space", "Default_Ignorable_Code_Point")
-  ranges = unicode.property_ranges(property) else panic("Unicode has that property")
-  for range in ranges.chunks(2) {
-    for code in range[0]..=range[1] {
-      c = Char.of(u32(code)) else panic("these ranges only hold characters")
-      expect parse("Damson\n{c}\n {c}{c} \nQuince") == ["Damson", "Quince"]
-    }
+  for c in chars_of(each("White_Space", "Default_Ignorable_Code_Point")) {
+    expect parse("Damson\n{c}\n {c}{c} \nQuince") == ["Damson", "Quince"]
   }
 }
 

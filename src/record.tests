@@ -1,4 +1,5 @@
 import random
+import ./helpers { judge_by_whim }
 
 const names: List<Text> = ["Damson", "Quince", "Marrow"]
 
@@ -28,20 +29,15 @@ test "a record has the ticket's form" {
 }
 
 test "a judging reads back from wherever it stopped" (size: u8, seed: u64) {
-  var rng = random.new(seed), ranker = Ranker.new(JarCount(size) + 1), verdicts = List<Verdict>()
-  ranker.rank(pair => {
-    answer = rng.chance(0.5)
-    verdicts.push(pair.verdict(answer))
-    answer
-  })
-
+  var rng = random.new(seed)
+  (verdicts, ranking) = judge_by_whim(JarCount(size) + 1, edit rng)
   jams = List.filled_by(Int(size) + 1, i => "jar {i % 7}: Mûre")
   for count in [0, rng.below(verdicts.size + 1), verdicts.size] {
     text = heading(jams) + text_of(List.filled_by(count, i => verdict_line(i + 1, verdicts[i])))
     record = parse(text, jams)
     expect record.names == jams and record.verdicts == verdicts[..count]
     expect record.counted_bytes == text.size
-    if count == verdicts.size { expect record.possible_ranking == ranker.ranking }
+    if count == verdicts.size { expect record.possible_ranking == ranking }
   }
 }
 

@@ -1,5 +1,6 @@
 import random
 import ./bounds { JarCount }
+import ./helpers { judge_by_whim }
 import ./merge_insertion { Ranker }
 
 fn all_rankings(jars: Int) -> List<List<Jar>> {
@@ -58,12 +59,7 @@ test "any verdicts on 7 jars give the possible places, whichever ranking is the 
 }
 
 test "a finished judging's standings are its ranking" (size: u8, seed: u64) {
-  var rng = random.new(seed), ranker = Ranker.new(size), verdicts = List<Verdict>()
-  ranker.rank(pair => {
-    answer = rng.chance(0.5)
-    verdicts.push(pair.verdict(answer))
-    answer
-  })
-
-  expect_places_of([ranker.ranking], of(verdicts, ranker.ranking))
+  var rng = random.new(seed)
+  (verdicts, ranking) = judge_by_whim(size, edit rng)
+  expect_places_of([ranking], of(verdicts, ranking))
 }
