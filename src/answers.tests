@@ -20,8 +20,10 @@ test "a, b and quit mean the same whatever the jams are called" {
   expect answer_to(each("quit", " Quit "), each("Quite Sharp", "Quit"), "Damson") == :quit
 }
 
-test "a lone q is mistyped, but two letters start a name" {
+test "a lone letter is mistyped, but two letters start a name" {
   expect answer_to("q", "Damson", each("Quince", "Q", "Marrow")) is none
+  expect answer_to("\u{1ecd}", "\u{1ecc}\u{300}sàn", "Damson") is none
+  expect answer_to("i", "İncir", "Damson") is none
   expect answer_to("qu", "Damson", "Quince") == :second
 }
 
@@ -77,8 +79,6 @@ test "an accent can't be left off, even from the answer's last letter" {
   expect answer_to("pê", "Pear", "Pêche") == :second
 
   // Unicode has no single character for these letters with their accents, in lower case.
-  expect answer_to("\u{1ecd}", "\u{1ecc}\u{300}sàn", "Damson") is none
-  expect answer_to("i", "İncir", "Damson") is none
   expect answer_to("k\u{1ecd}", "K\u{1ecd}\u{300}sàn", "Damson") is none
   expect answer_to("vi", "VİŞNE", "Damson") is none
 }
@@ -153,7 +153,8 @@ fn text_of(spelled: Spelled) -> Text {
     .join("")
 }
 
-// The ticket's rule, on letters and not on text.
+// An answer fits a jar if it's the jar's number or starts its name, and isn't a single letter. This
+// works on letters and not on text, so it shares nothing with src/spelling.stet.
 fn plainly_fits(typed: Spelled, number: [Letter], name: Spelled) -> Bool {
   (answer, whole) = (letters_of(typed), letters_of(name))
   if answer is [:e] | [:e_acute] { return false }

@@ -20,7 +20,7 @@ fn damage(contents: [u8], expected: [Text]? = none) -> Text {
   "none"
 }
 
-test "a record has the ticket's form" {
+test "a record has a title, its jars and its verdicts, with no commas in its numbers" {
   expect heading(names) + verdict_line(1, Verdict { better: 1, worse: 0 }) + "\n"
     == text_of(finished[..6])
   expect heading(List.filled(1000, "Plum")).contains("\njars: 1000\n")

@@ -16,7 +16,7 @@ fn agrees(ranking: [Jar], verdict: Verdict) -> Bool {
   place_in(ranking, verdict.better) < place_in(ranking, verdict.worse)
 }
 
-// The ticket's own words: a jar's places among all the rankings that agree with the verdicts.
+// A jar's standing is just the places that it has among the rankings that agree with the verdicts.
 fn expect_places_of(possible: [List<Jar>], standings: [Standing]) {
   expect standings.size == possible[0].size
   for i, Standing { best, worst, jar } in standings {
