@@ -3,6 +3,9 @@ import server/scenarios {
   CommandResult, DiskFault, becomes_true, power_loss, read_file, read_file_bytes, remove_file,
   run_command, set_disk_fault, start_command, write_file,
 }
+import ./end_to_end/sample {
+  entries_text, five_answers, record_heading, taste_with_record, two_verdict_lines,
+}
 
 fn with_tool(scene: fn()) {
   scenarios.run(main, autostart: false, files: [("three", "Damson\nQuince\nMarrow\n")], scene)
@@ -249,20 +252,9 @@ test "check tries every ordering" with scenarios {
   })
 }
 
-const four_jars = """
-  Jam judge record
-  jars: 4
-  jar 1: Damson
-  jar 2: Quince
-  jar 3: Marrow
-  jar 4: Gooseberry
-
-  """
-
-const two_tastings = "tasting 1: jar 2 beat jar 1\ntasting 2: jar 3 beat jar 4\n"
-
 test "the standings give each jar's places, and change nothing" with scenarios {
-  sheet = four_jars + two_tastings + "tasting 3: jar 2 beat jar 3\n" + each("", "tasting 4: j")
+  sheet =
+    record_heading + two_verdict_lines + "tasting 3: jar 2 beat jar 3\n" + each("", "tasting 4: j")
   with_tool(() => {
     write_file("sheet", sheet)
     expect run_command("standings sheet") == CommandResult {
@@ -283,7 +275,7 @@ test "the standings give each jar's places, and change nothing" with scenarios {
 test "there are no standings of a record that's missing, empty or damaged" with scenarios {
   with_tool(() => {
     write_file("empty", "")
-    write_file("sheet", four_jars + two_tastings + "tasting 3: jar 2 beat jar 4\n")
+    write_file("sheet", record_heading + two_verdict_lines + "tasting 3: jar 2 beat jar 4\n")
     for (file, message) in [
       ("missing", "\"missing\": no such file or folder"),
       ("empty", "line 1 of the record is missing, and should be \"Jam judge record\""),
@@ -296,8 +288,6 @@ test "there are no standings of a record that's missing, empty or damaged" with 
     expect read_file("missing") is none
   })
 }
-
-const keeping = "taste entries --record sheet"
 
 fn welcome(jars: Int, most: Int) -> Text {
   """
@@ -337,7 +327,7 @@ test "a judging stops, shows its standings, carries on and gives its results aga
 
   with_tool(() => {
     write_file("entries", "Damson\nQuince\nMarrow\nGooseberry\nBramble\n")
-    expect run_command(keeping, input: "b\nx\na\na\nquit\n") == CommandResult {
+    expect run_command(taste_with_record, input: "b\nx\na\na\nquit\n") == CommandResult {
       exit_code: 1,
       stdout: welcome(5, 7)
         + question(1, 7, "Damson (jar 1)", "Quince (jar 2)")
@@ -360,7 +350,7 @@ test "a judging stops, shows its standings, carries on and gives its results aga
         """,
     }
 
-    expect run_command(keeping, input: "a\na\nb\na\n") == CommandResult {
+    expect run_command(taste_with_record, input: "a\na\nb\na\n") == CommandResult {
       stdout: welcome(5, 7)
         + "Carrying on after 3 tastings.\n"
         + question(4, 7, "Bramble (jar 5)", "Marrow (jar 3)")
@@ -370,36 +360,34 @@ test "a judging stops, shows its standings, carries on and gives its results aga
     }
 
     // Its input stays open, so it would wait for ever if it read any.
-    again = start_command(keeping)
+    again = start_command(taste_with_record)
     expect again.wait_for_exit(1s) == 0
     expect again.stdout() == welcome(5, 7) + "Carrying on after 6 tastings.\n" + results
   })
 }
 
-const four_entries = "Damson\r\n\r\n  Quince\r\nMarrow\r\nGooseberry\r\n"
-
 test "a missing or empty record is started, and one with no verdicts isn't announced"
     with scenarios {
-  before = each(none, some(""), some(four_jars))
+  before = each(none, some(""), some(record_heading))
   with_tool(() => {
-    write_file("entries", four_entries)
+    write_file("entries", entries_text)
     if before is some(text) { write_file("sheet", text) }
-    expect run_command(keeping, input: "quit\n") == CommandResult {
+    expect run_command(taste_with_record, input: "quit\n") == CommandResult {
       exit_code: 1,
       stdout: welcome(4, 5) + question(1, 5, "Damson (jar 1)", "Quince (jar 2)"),
       stderr: left_before(1),
     }
 
-    expect read_file("sheet") == four_jars
+    expect read_file("sheet") == record_heading
   })
 }
 
 test "the next verdict replaces a line that was cut off" with scenarios {
   cut_off = each("tasting 3: jar 3 beat jar 2", "t", "\u{0}".repeat(100))
   with_tool(() => {
-    write_file("entries", four_entries)
-    write_file("sheet", four_jars + two_tastings + cut_off)
-    expect run_command(keeping, input: "a\n") == CommandResult {
+    write_file("entries", entries_text)
+    write_file("sheet", record_heading + two_verdict_lines + cut_off)
+    expect run_command(taste_with_record, input: "a\n") == CommandResult {
       exit_code: 1,
       stdout: welcome(4, 5)
         + "Carrying on after 2 tastings.\n"
@@ -409,23 +397,24 @@ test "the next verdict replaces a line that was cut off" with scenarios {
       stderr: left_before(4),
     }
 
-    expect read_file("sheet") == four_jars + two_tastings + "tasting 3: jar 2 beat jar 3\n"
+    expect read_file("sheet")
+      == record_heading + two_verdict_lines + "tasting 3: jar 2 beat jar 3\n"
   })
 }
 
 test "a file that's refused as a record is left as it was" with scenarios {
   (sheet, line) = each(
-    (copy four_entries, 1),
-    (four_jars.replace("jars: 4", "jars: 3"), 2),
-    (four_jars.replace("Quince", "Plum") + two_tastings + "tasting 3", 4),
-    (copy four_jars.trim_end(), 6),
-    (four_jars + two_tastings + "tasting 3: jar 2 beat jar 4\ntasting 4", 9),
+    (copy entries_text, 1),
+    (record_heading.replace("jars: 4", "jars: 3"), 2),
+    (record_heading.replace("Quince", "Plum") + two_verdict_lines + "tasting 3", 4),
+    (copy record_heading.trim_end(), 6),
+    (record_heading + two_verdict_lines + "tasting 3: jar 2 beat jar 4\ntasting 4", 9),
   )
 
   with_tool(() => {
-    write_file("entries", four_entries)
+    write_file("entries", entries_text)
     write_file("sheet", sheet)
-    result = run_command(keeping, input: "a\n")
+    result = run_command(taste_with_record, input: "a\n")
     expect result.exit_code == 2 and result.stdout == ""
     expect result.stderr.starts_with("jam-judge: line {line} of the record ")
     expect read_file("sheet") == sheet
@@ -435,7 +424,7 @@ test "a file that's refused as a record is left as it was" with scenarios {
 test "entries that can't be used start no record" with scenarios {
   with_tool(() => {
     write_file("entries", "\n")
-    expect run_command(keeping).exit_code == 2 and read_file("sheet") is none
+    expect run_command(taste_with_record).exit_code == 2 and read_file("sheet") is none
   })
 }
 
@@ -459,7 +448,7 @@ test "however often the judge stops, it's the same as one sitting" (
     whole = run_command("taste entries", input: answers.join("")).stdout
     questions = questions_on(whole)
 
-    var tent = start_command(keeping), first = 0
+    var tent = start_command(taste_with_record), first = 0
     for i in 0..questions.size {
       expect becomes_true(1s, () => questions_on(tent.stdout()) == questions[first..i + 1])
       if plan[i].1 != :go_on {
@@ -470,7 +459,7 @@ test "however often the judge stops, it's the same as one sitting" (
         }
 
         expect tent.wait_for_exit(1s) is not none
-        (tent, first) = (start_command(keeping), i)
+        (tent, first) = (start_command(taste_with_record), i)
       }
 
       tent.type_text(answers[i])
@@ -482,33 +471,34 @@ test "however often the judge stops, it's the same as one sitting" (
   })
 }
 
-const five_answers: List<Text> = ["b\n", "a\n", "a\n", "a\n", "b\n"]
-
 test "whatever fails, no verdict is lost once the screen has moved on" with scenarios {
   // The cut-off line has the other answer, and mustn't get mixed with its replacement.
   (sheet, answered) = each(
     (none, 0),
     (some(""), 0),
-    (some(four_jars + two_tastings + "tasting 3: jar 3 beat jar 2"), 2),
+    (some(record_heading + two_verdict_lines + "tasting 3: jar 3 beat jar 2"), 2),
   )
 
   with_tool(() => {
-    write_file("entries", four_entries)
+    write_file("entries", entries_text)
     whole = run_command("taste entries --record whole", input: five_answers.join("")).stdout
     if sheet is some(text) { write_file("sheet", text) }
 
-    screen = simulate(() => run_command(keeping, input: five_answers[answered..].join("")).stdout)
+    screen = simulate(
+      () => run_command(taste_with_record, input: five_answers[answered..].join("")).stdout
+    )
     shown = answered + questions_on(screen).size + Int(screen.contains("The ranking"))
 
     // What the next sitting takes as answered has to last too.
-    glance = run_command(keeping).stdout
+    glance = run_command(taste_with_record).stdout
     power_loss()
-    expect run_command(keeping).stdout == glance
+    expect run_command(taste_with_record).stdout == glance
 
-    kept = (read_file_bytes("sheet") else []).count(byte => byte == '\n') - four_jars.count("\n")
+    kept =
+      (read_file_bytes("sheet") else []).count(byte => byte == '\n') - record_heading.count("\n")
     expect max(shown - 1, answered) <= kept <= shown
 
-    rest = run_command(keeping, input: five_answers[kept..].join(""))
+    rest = run_command(taste_with_record, input: five_answers[kept..].join(""))
     expect rest.exit_code == 0 and questions_on(rest.stdout) == questions_on(whole)[kept..]
     expect results_on(rest.stdout) == results_on(whole)
     expect read_file("sheet") == read_file("whole")
@@ -518,21 +508,21 @@ test "whatever fails, no verdict is lost once the screen has moved on" with scen
 test "a record that can't be started stops the judging before the welcome" with scenarios {
   fault = each(DiskFault.full, DiskFault.error)
   with_tool(() => {
-    write_file("entries", four_entries)
+    write_file("entries", entries_text)
     set_disk_fault(fault)
-    result = run_command(keeping, input: "a\n")
+    result = run_command(taste_with_record, input: "a\n")
     expect result.exit_code == 2 and result.stdout == ""
 
     set_disk_fault(:ok)
-    expect run_command(keeping).stderr == left_before(1)
+    expect run_command(taste_with_record).stderr == left_before(1)
   })
 }
 
 test "a verdict that can't be kept stops the judging there" with scenarios {
   fault = each(DiskFault.full, DiskFault.error, DiskFault.error_after(1))
   with_tool(() => {
-    write_file("entries", four_entries)
-    tent = start_command(keeping)
+    write_file("entries", entries_text)
+    tent = start_command(taste_with_record)
     expect becomes_true(1s, () => questions_on(tent.stdout()).size == 1)
     screen = tent.stdout()
     set_disk_fault(fault)
@@ -540,7 +530,7 @@ test "a verdict that can't be kept stops the judging there" with scenarios {
     expect tent.wait_for_exit(1s) == 2 and tent.stdout() == screen
 
     set_disk_fault(:ok)
-    expect run_command(keeping).stderr == left_before(1)
+    expect run_command(taste_with_record).stderr == left_before(1)
   })
 }
 
@@ -549,27 +539,27 @@ const in_use = "jam-judge: another judging is using the record\n"
 test "a record in use refuses another judging, but shows its standings" with scenarios {
   is_new = each(true, false)
   with_tool(() => {
-    write_file("entries", four_entries)
-    if not is_new { write_file("sheet", four_jars) }
-    tent = start_command(keeping)
+    write_file("entries", entries_text)
+    if not is_new { write_file("sheet", record_heading) }
+    tent = start_command(taste_with_record)
     tent.type_text("b\na\n")
     expect becomes_true(1s, () => questions_on(tent.stdout()).size == 3)
 
-    other = start_command(keeping, piped_input: "a\n")
+    other = start_command(taste_with_record, piped_input: "a\n")
     expect other.wait_for_exit(10ms) == 2 and other.stdout() == "" and other.stderr() == in_use
     expect run_command("standings sheet").stdout.starts_with("The standings after 2 tastings\n")
-    expect read_file("sheet") == four_jars + two_tastings
+    expect read_file("sheet") == record_heading + two_verdict_lines
 
     tent.signal(:kill)
-    expect run_command(keeping, input: "a\n").stderr == left_before(4)
+    expect run_command(taste_with_record, input: "a\n").stderr == left_before(4)
   })
 }
 
 test "of judges who start a record at the same time, just one gets it" with scenarios {
   with_tool(() => {
-    write_file("entries", four_entries)
+    write_file("entries", entries_text)
     simulate(only: [], () => {
-      tents = List.filled_by(3, _ => start_command(keeping))
+      tents = List.filled_by(3, _ => start_command(taste_with_record))
       for tent in tents { tent.type_text("b\na\n") }
       expect becomes_true(1m, () => tents.count(tent => tent.stderr() == in_use) == 2)
 
@@ -577,18 +567,23 @@ test "of judges who start a record at the same time, just one gets it" with scen
       expect tents.map(tent => tent.wait_for_exit(1m) else -1).sorted() == [1, 2, 2]
     })
 
-    expect read_file("sheet") == four_jars + two_tastings
+    expect read_file("sheet") == record_heading + two_verdict_lines
   })
 }
 
 test "a record that's changed during a judging stops it at the next verdict" with scenarios {
   is_removed = each(true, false)
   with_tool(() => {
-    write_file("entries", four_entries)
-    tent = start_command(keeping)
+    write_file("entries", entries_text)
+    tent = start_command(taste_with_record)
     expect becomes_true(1s, () => questions_on(tent.stdout()).size == 1)
     screen = tent.stdout()
-    if is_removed { remove_file("sheet") } else { write_file("sheet", four_jars + two_tastings) }
+    if is_removed {
+      remove_file("sheet")
+    } else {
+      write_file("sheet", record_heading + two_verdict_lines)
+    }
+
     tent.type_text("a\n")
     expect tent.wait_for_exit(1s) == 2 and tent.stdout() == screen
   })
@@ -597,10 +592,10 @@ test "a record that's changed during a judging stops it at the next verdict" wit
 const has_changed = "jam-judge: \"sheet\": it has changed since it was read\n"
 
 test "a verdict that's corrected during a judging stops it, and is carried on from" with scenarios {
-  corrected = four_jars + "tasting 1: jar 2 beat jar 1\n"
+  corrected = record_heading + "tasting 1: jar 2 beat jar 1\n"
   with_tool(() => {
-    write_file("entries", four_entries)
-    tent = start_command(keeping)
+    write_file("entries", entries_text)
+    tent = start_command(taste_with_record)
     tent.type_text("a\n")
     expect becomes_true(1s, () => questions_on(tent.stdout()).size == 2)
     screen = tent.stdout()
@@ -610,7 +605,7 @@ test "a verdict that's corrected during a judging stops it, and is carried on fr
     expect tent.stdout() == screen and tent.stderr() == has_changed
     expect read_file("sheet") == corrected
 
-    rest = run_command(keeping, input: five_answers[1..].join(""))
+    rest = run_command(taste_with_record, input: five_answers[1..].join(""))
     whole = run_command("taste entries --record whole", input: five_answers.join("")).stdout
     expect rest.exit_code == 0 and results_on(rest.stdout) == results_on(whole)
     expect read_file("sheet") == read_file("whole")
@@ -644,14 +639,14 @@ test "any change to a record, while any pair waits, stops the judging and is lef
 ) with scenarios {
   earlier = min(carried_over, answered)
   with_tool(() => {
-    write_file("entries", four_entries)
+    write_file("entries", entries_text)
     if earlier > 0 {
-      expect run_command(keeping, input: five_answers[..earlier].join("")).exit_code == 1
+      expect run_command(taste_with_record, input: five_answers[..earlier].join("")).exit_code == 1
       kept = read_file("sheet") else panic("there's a record")
       if is_cut_off { write_file("sheet", kept + "tasting") }
     }
 
-    tent = start_command(keeping)
+    tent = start_command(taste_with_record)
     tent.type_text(five_answers[earlier..answered].join(""))
     expect becomes_true(1s, () => questions_on(tent.stdout()).size == answered - earlier + 1)
     screen = tent.stdout()
@@ -681,7 +676,7 @@ fn expect_same_as_letters(entries: Str, typed: Str, letters: Str) {
     lines = letters.words().map(word => "{word}\n").join("")
     by_letter = run_command("taste entries --record lettered", input: lines)
     expect by_letter.stdout.count(asked_again) == letters.count("?")
-    expect run_command(keeping, input: typed) == by_letter
+    expect run_command(taste_with_record, input: typed) == by_letter
     expect read_file("sheet") == read_file("lettered")
   })
 }
@@ -767,7 +762,7 @@ test "apostrophes, quotes and dashes that look alike match" with scenarios {
 test "a name keeps its own apostrophe on the screen and in the record" with scenarios {
   with_tool(() => {
     write_file("entries", "Mrs Pell’s Plum\nMrs Pell's Fig\nDamson\n")
-    judged = run_command(keeping, input: "mrs pell's plum\nMRS PELL’S F\n")
+    judged = run_command(taste_with_record, input: "mrs pell's plum\nMRS PELL’S F\n")
     places = "  1st  jar 1  Mrs Pell’s Plum\n  2nd  jar 2  Mrs Pell's Fig\n  3rd  jar 3  Damson\n"
     expect judged.stdout.contains("  a) Mrs Pell’s Plum (jar 1)\n  b) Mrs Pell's Fig (jar 2)\n")
     expect results_on(judged.stdout).starts_with(places)
@@ -803,19 +798,22 @@ test "a pasted name answers to itself, and its old record still opens" with scen
     by_letter = run_command("taste entries --record lettered", input: "?\n?\n?\na\nb\na\nb\n")
     expect by_letter.exit_code == 0
     expect results_on(by_letter.stdout).starts_with("  1st  jar 3  \u{fffd}Plum\n")
-    expect run_command(keeping, input: "plum\n\u{fffd}plum\n\u{fffd}\n3\nplum\nplum a\ndam\n")
-      == by_letter
+    expect run_command(
+      taste_with_record,
+      input: "plum\n\u{fffd}plum\n\u{fffd}\n3\nplum\nplum a\ndam\n",
+    ) == by_letter
     expect read_file("sheet") == read_file("lettered")
   })
 }
 
 test "a judging by name carries on from its record" with scenarios {
   with_tool(() => {
-    write_file("entries", four_entries)
-    expect run_command(keeping, input: "quince\n3\na\nquit\n").stderr == left_before(4)
-    expect read_file("sheet") == four_jars + two_tastings + "tasting 3: jar 2 beat jar 3\n"
+    write_file("entries", entries_text)
+    expect run_command(taste_with_record, input: "quince\n3\na\nquit\n").stderr == left_before(4)
+    expect read_file("sheet")
+      == record_heading + two_verdict_lines + "tasting 3: jar 2 beat jar 3\n"
 
-    rest = run_command(keeping, input: "dam\nmarrow\n")
+    rest = run_command(taste_with_record, input: "dam\nmarrow\n")
     whole = run_command("taste entries --record whole", input: five_answers.join("")).stdout
     expect rest.exit_code == 0 and questions_on(rest.stdout) == questions_on(whole)[3..]
     expect results_on(rest.stdout) == results_on(whole)
@@ -957,11 +955,11 @@ test "check counts the lucky orderings of six jars" with scenarios {
 test "a record is refused once an invisible character has left the entries" with scenarios {
   with_tool(() => {
     write_file("entries", "Damson\n\u{feff}Quince\n")
-    expect run_command(keeping).stderr == left_before(1)
+    expect run_command(taste_with_record).stderr == left_before(1)
 
     write_file("entries", "Damson\nQuince\n")
     reason = "gives a different name from the entries, where jar 2 is Quince"
-    expect run_command(keeping)
+    expect run_command(taste_with_record)
       == CommandResult { exit_code: 2, stderr: "jam-judge: line 4 of the record {reason}\n" }
   })
 }
