@@ -6,6 +6,9 @@ import server/scenarios {
 import ./end_to_end/sample {
   entries_text, five_answers, record_heading, taste_with_record, two_verdict_lines,
 }
+import ./end_to_end/screens {
+  asked_again, left_before, question, questions_on, results_on, welcome,
+}
 
 fn with_tool(scene: fn()) {
   scenarios.run(main, autostart: false, files: [("three", "Damson\nQuince\nMarrow\n")], scene)
@@ -49,24 +52,16 @@ test "a mistyped answer changes nothing, and isn't a tasting" with scenarios {
   with_tool(() => {
     clean = run_command("taste three", input: "a\na\nb\n")
     messy = run_command("taste three", input: "{typo}\n A \r\na\n{typo}\n{typo}\nB")
-    retry = "No need to taste again. Type a or b (no ties), or quit to give up.\nWhich is better? "
     expect clean.stdout.contains(
       "  1st  jar 1  Damson\n  2nd  jar 3  Marrow\n  3rd  jar 2  Quince\n"
     )
-    expect messy.stdout.count(retry) == 3
-    expect CommandResult { ..messy, stdout: messy.stdout.replace(retry, "") } == clean
+    expect messy.stdout.count(asked_again) == 3
+    expect CommandResult { ..messy, stdout: messy.stdout.replace(asked_again, "") } == clean
   })
 }
 
 type TentSize = Int where 1 <= it <= 14
 type Typed = a | b | oops
-
-// Reads the jar's number from each line of a demo that starts with `prefix` and ends as "(jar 3)".
-fn offered_jars(screen: Str, prefix: Str) -> List<Text> {
-  screen.lines().filter(line => line.starts_with(prefix)).map(line => {
-    copy (line.cut_text("(jar ").1 else panic("an offer has a number")).trim_suffix(")")
-  })
-}
 
 // The proofs stop at the ranker, so this checks the same rules on what the judge sees.
 test "whatever is typed, the screen keeps the rules" (jars: TentSize, typed: List<Typed>)
@@ -78,19 +73,18 @@ test "whatever is typed, the screen keeps the rules" (jars: TentSize, typed: Lis
       run_command("demo --jars {jars} --seed 1", input: lines.map(line => "{line.name}\n").join(""))
     expect result.exit_code == 0
 
-    (questions, some(results)) =
-      result.stdout.cut_text("The ranking\n") else panic("there's a ranking")
-    rows = results.lines().map(line => line.words().map(word => copy word))
+    rows = results_on(result.stdout).lines().map(line => line.words().map(word => copy word))
     ranking = rows[..jars].map(row => row[2])
     expect Set.of(ranking) == Set.of(List.filled_by(jars, i => "{i + 1}"))
 
-    (firsts, seconds) = (offered_jars(questions, "  a) "), offered_jars(questions, "  b) "))
     var pairs = Set<List<Text>>()
-    for i, first in firsts {
-      expect pairs.add([first, seconds[i]].sorted())
-      expect ranking.first_where(jar => jar == first or jar == seconds[i])
-        == if answers[i] == :a { first } else { seconds[i] }
-      expect questions.contains("Tasting {i + 1} of")
+    for i, asked in questions_on(result.stdout) {
+      (first, second) = asked.offers()
+      pair: List<Text> = [first.number, second.number]
+      expect pairs.add(pair.sorted())
+      expect ranking.first_where(jar => pair.has(jar))
+        == if answers[i] == :a { first.number } else { second.number }
+      expect asked.number() == "{i + 1}"
     }
 
     expect pairs.size <= bounds.worst_case(JarCount(jars))
@@ -101,7 +95,7 @@ test "whatever is typed, the screen keeps the rules" (jars: TentSize, typed: Lis
 test "an answer that isn't UTF-8 is only mistyped" with scenarios {
   with_tool(() => {
     result = run_command("taste three", input: concat([[u8(0xff)], "\nb\nb\n"]))
-    expect result.exit_code == 0 and result.stdout.count("No need to taste again") == 1
+    expect result.exit_code == 0 and result.stdout.count(asked_again) == 1
   })
 }
 
@@ -289,23 +283,6 @@ test "there are no standings of a record that's missing, empty or damaged" with 
   })
 }
 
-fn welcome(jars: Int, most: Int) -> Text {
-  """
-    Welcome to the jam tent: {jars} jars, and {most} tastings at most.
-    Take a spoonful from each jar of a pair, and type a or b for the better one.
-
-    """
-}
-
-fn question(tasting: Int, most: Int, first: Str, second: Str) -> Text {
-  "\nTasting {tasting} of at most {most}\n  a) {first}\n  b) {second}\nWhich is better? "
-}
-
-fn left_before(tasting: Int) -> Text {
-  "jam-judge: the judge left before tasting {tasting}, so there's no ranking; "
-    + "run the same command to carry on\n"
-}
-
 test "a judging stops, shows its standings, carries on and gives its results again" with scenarios {
   results = """
 
@@ -332,7 +309,7 @@ test "a judging stops, shows its standings, carries on and gives its results aga
       stdout: welcome(5, 7)
         + question(1, 7, "Damson (jar 1)", "Quince (jar 2)")
         + question(2, 7, "Marrow (jar 3)", "Gooseberry (jar 4)")
-        + "No need to taste again. Type a or b (no ties), or quit to give up.\nWhich is better? "
+        + asked_again
         + question(3, 7, "Quince (jar 2)", "Marrow (jar 3)")
         + question(4, 7, "Bramble (jar 5)", "Marrow (jar 3)"),
       stderr: left_before(4),
@@ -427,13 +404,6 @@ test "entries that can't be used start no record" with scenarios {
     expect run_command(taste_with_record).exit_code == 2 and read_file("sheet") is none
   })
 }
-
-// Returns each question on the screen, without the last prompt's line ending.
-fn questions_on(screen: Str) -> List<Text> {
-  screen.split_text("\nTasting ").list()[1..].map(rest => copy rest.cut_text("Which is").0)
-}
-
-fn results_on(screen: Str) -> Text { copy (screen.cut_text("The ranking\n").1 else "") }
 
 type Stop = go_on | quit | kill | power_cut
 
@@ -665,9 +635,6 @@ test "any change to a record, while any pair waits, stops the judging and is lef
   })
 }
 
-const asked_again =
-  "No need to taste again. Type a or b (no ties), or quit to give up.\nWhich is better? "
-
 // Checks that the typed lines do just what the letters do, on the screen and in the record. Each ?
 // among the letters stands for a line that's asked again.
 fn expect_same_as_letters(entries: Str, typed: Str, letters: Str) {
@@ -831,9 +798,9 @@ test "a demo takes whatever names and numbers it shows" (jars: TentSize, ways: L
     var typed = ""
     for i, asked in questions_on(by_letter.stdout) {
       (is_a, is_by_name) = plan[i]
-      offer = asked.lines()[if is_a { 1 } else { 2 }]["  a) ".size..]
-      (name, some(number)) = offer.cut_text(" (jar ") else panic("an offer has a number")
-      typed.add("{if is_by_name { name } else { number.trim_suffix(")") }}\n")
+      (first, second) = asked.offers()
+      better = if is_a { first } else { second }
+      typed.add("{if is_by_name { better.name } else { better.number }}\n")
     }
 
     expect run_command(demo, input: typed) == by_letter
