@@ -1,7 +1,7 @@
 // These tests run the real main on a simulated machine.
 import server/scenarios {
-  CommandResult, DiskFault, becomes_true, power_loss, read_file, read_file_bytes, remove_file,
-  run_command, set_disk_fault, start_command, write_file,
+  CommandResult, DiskFault, HostProcess, becomes_true, power_loss, read_file, read_file_bytes,
+  remove_file, run_command, set_disk_fault, start_command, write_file,
 }
 import ./end_to_end/sample {
   entries_text, five_answers, record_heading, taste_with_record, two_verdict_lines,
@@ -488,16 +488,27 @@ test "a record that can't be started stops the judging before the welcome" with 
   })
 }
 
+// Starts a sitting, gives it these answers, and returns once it's waiting at the next pair.
+fn waiting_after(answers: [Text]) -> HostProcess {
+  tent = start_command(taste_with_record)
+  tent.type_text(answers.join(""))
+  expect becomes_true(1s, () => questions_on(tent.stdout()).size == answers.size + 1)
+  tent
+}
+
+// Disturbs a waiting sitting's record, and then types more. It has to stop, and show nothing more.
+fn expect_stop(tent: HostProcess, typed: Str, disturb: fn()) {
+  screen = tent.stdout()
+  disturb()
+  tent.type_text(typed)
+  expect tent.wait_for_exit(1s) == 2 and tent.stdout() == screen
+}
+
 test "a verdict that can't be kept stops the judging there" with scenarios {
   fault = each(DiskFault.full, DiskFault.error, DiskFault.error_after(1))
   with_tool(() => {
     write_file("entries", entries_text)
-    tent = start_command(taste_with_record)
-    expect becomes_true(1s, () => questions_on(tent.stdout()).size == 1)
-    screen = tent.stdout()
-    set_disk_fault(fault)
-    tent.type_text("a\na\n")
-    expect tent.wait_for_exit(1s) == 2 and tent.stdout() == screen
+    expect_stop(waiting_after([]), "a\na\n", () => set_disk_fault(fault))
 
     set_disk_fault(:ok)
     expect run_command(taste_with_record).stderr == left_before(1)
@@ -511,9 +522,7 @@ test "a record in use refuses another judging, but shows its standings" with sce
   with_tool(() => {
     write_file("entries", entries_text)
     if not is_new { write_file("sheet", record_heading) }
-    tent = start_command(taste_with_record)
-    tent.type_text("b\na\n")
-    expect becomes_true(1s, () => questions_on(tent.stdout()).size == 3)
+    tent = waiting_after(five_answers[..2])
 
     other = start_command(taste_with_record, piped_input: "a\n")
     expect other.wait_for_exit(10ms) == 2 and other.stdout() == "" and other.stderr() == in_use
@@ -545,17 +554,13 @@ test "a record that's changed during a judging stops it at the next verdict" wit
   is_removed = each(true, false)
   with_tool(() => {
     write_file("entries", entries_text)
-    tent = start_command(taste_with_record)
-    expect becomes_true(1s, () => questions_on(tent.stdout()).size == 1)
-    screen = tent.stdout()
-    if is_removed {
-      remove_file("sheet")
-    } else {
-      write_file("sheet", record_heading + two_verdict_lines)
-    }
-
-    tent.type_text("a\n")
-    expect tent.wait_for_exit(1s) == 2 and tent.stdout() == screen
+    expect_stop(waiting_after([]), "a\n", () => {
+      if is_removed {
+        remove_file("sheet")
+      } else {
+        write_file("sheet", record_heading + two_verdict_lines)
+      }
+    })
   })
 }
 
@@ -565,14 +570,9 @@ test "a verdict that's corrected during a judging stops it, and is carried on fr
   corrected = record_heading + "tasting 1: jar 2 beat jar 1\n"
   with_tool(() => {
     write_file("entries", entries_text)
-    tent = start_command(taste_with_record)
-    tent.type_text("a\n")
-    expect becomes_true(1s, () => questions_on(tent.stdout()).size == 2)
-    screen = tent.stdout()
-    write_file("sheet", corrected)
-    tent.type_text("a\n".repeat(4))
-    expect tent.wait_for_exit(1s) == 2
-    expect tent.stdout() == screen and tent.stderr() == has_changed
+    tent = waiting_after(["a\n"])
+    expect_stop(tent, "a\n".repeat(4), () => write_file("sheet", corrected))
+    expect tent.stderr() == has_changed
     expect read_file("sheet") == corrected
 
     rest = run_command(taste_with_record, input: five_answers[1..].join(""))
@@ -616,20 +616,16 @@ test "any change to a record, while any pair waits, stops the judging and is lef
       if is_cut_off { write_file("sheet", kept + "tasting") }
     }
 
-    tent = start_command(taste_with_record)
-    tent.type_text(five_answers[earlier..answered].join(""))
-    expect becomes_true(1s, () => questions_on(tent.stdout()).size == answered - earlier + 1)
-    screen = tent.stdout()
+    tent = waiting_after(five_answers[earlier..answered])
     before = read_file_bytes("sheet") else panic("there's a record")
     after = edited(before, position, change)
-    if after != before { write_file("sheet", after) }
-
-    tent.type_text(five_answers[answered..].join(""))
+    rest = five_answers[answered..].join("")
     if after == before {
+      tent.type_text(rest)
       expect tent.wait_for_exit(1s) == 0
     } else {
-      expect tent.wait_for_exit(1s) == 2
-      expect tent.stdout() == screen and tent.stderr() == has_changed
+      expect_stop(tent, rest, () => write_file("sheet", after))
+      expect tent.stderr() == has_changed
       expect read_file_bytes("sheet") == after
     }
   })
