@@ -28,6 +28,8 @@
 ### Entries
 - A file of entries has to be UTF-8 and list at least one jam. Space around a name is dropped, a tab
   shows as a space, and any other control character or direction mark as U+FFFD.
+- Only a line feed ends a line of entries. Windows line endings work, but a file with carriage returns
+  alone is read as one jam.
 - Jars are numbered from 1 in the file's order, not counting blank lines. Two jars may share a name.
 - A line is blank if it has only spaces and invisible characters. A line with only a control
   character that isn't a kind of space, such as Ctrl-Z, is a jar.
@@ -37,12 +39,16 @@
 ### Answers
 - A tasting is two spoonfuls, one from each jar, and there are no ties.
 - Answers and names are compared as they look. Invisible characters don't count, a no-break space is
-  a space, and an accented letter is the same whether it's one character or two.
-- A U+FFFD is only left out when an answer is compared with a name. With one in it, an answer isn't
-  `a`, `b`, `quit` or a jar's number.
+  a space, and an accented letter is the same whether it's one character or two. Names on the
+  screen and in the record stay as they are.
+- In answers and names, ‘ and ’ count as ', “ and ” count as ", and the dashes – and — count as -.
+- A U+FFFD (�) is left out of both when an answer is compared with a name, so `plum` fits �Plum. But
+  with one in it, an answer isn't `a`, `b`, `quit` or a jar's number.
 - Capitals follow Unicode's default rules, so `STRASSE` fits Straße, but `incir` doesn't fit İncir.
-- The marks of Latin, Greek, Cyrillic and Japanese are accents, and so are the vowel points of Hebrew,
-  Arabic and Syriac. Any other script's own marks count as letters.
+- An accent is part of its letter, so `mu` doesn't fit Mûre. The marks of Latin, Greek, Cyrillic and
+  Japanese are accents, and so are the vowel points of Hebrew, Arabic and Syriac.
+- Any other script's own marks, such as Hindi's and Thai's, are letters of their own, so an answer may
+  stop just before one. `जाम` fits both जामुन and जामफल.
 - One Chinese character or Korean syllable is a single letter, so a jam called 梅 is picked by `a`, `b`
   or its number. `ß` is a single letter too, though `ss` fits it.
 - A lone digit, symbol or punctuation mark isn't a letter, and can start a name.
